@@ -1,0 +1,3 @@
+# streaks
+
+Keeps the longest run at or above every possible threshold at once.
