@@ -1,0 +1,33 @@
+// The record board: of the runs that have been offered, the longest for each threshold.
+import ./run { Run }
+
+// The records form a staircase. Each is at a higher level than the one before it, and is no longer.
+// So the record for a threshold is the first one that's at or above it.
+pub type Board<T: Ordered + Copy + Owned> { records: List<Run<T>> }
+
+pub fn Board.new() -> Board<T> { Board { records: [] } }
+
+pub fn Board.longest_at(self, threshold: T) -> Run<T>? { @records.get(@count_below(threshold)) }
+
+// Gives the run each record that it breaks, and drops the runs that are left with none. Runs have
+// to be offered in the order that they ended, since a tie goes to the one that's already here.
+pub fn Board.offer(edit self, run: Run<T>) {
+  at = @count_below(run.level)
+  if @records.get(at) is some(holder) and holder.length >= run.length { return }
+
+  start = @count_lasting(run.length)
+  end = @records.partition_point(record => record.level <= run.level)
+  @records.remove_range(start, end)
+  @records.insert(start, run)
+}
+
+// The records, from the lowest level to the highest.
+pub fn Board.list(self) -> List<Run<T>> { @records }
+
+fn Board.count_below(self, threshold: T) -> Int {
+  @records.partition_point(record => not (record.level >= threshold))
+}
+
+fn Board.count_lasting(self, length: Int) -> Int {
+  @records.partition_point(record => record.length >= length)
+}
