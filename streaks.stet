@@ -1,3 +1,55 @@
-// Keeps the longest run at or above every possible threshold at once.
+// Keeps the longest run at or above every possible threshold at once, so that nobody has to pick
+// the threshold beforehand.
 
 pub module
+
+import ./internal/board { Board }
+import ./internal/current { Current }
+import ./internal/run
+
+// A stretch of readings in a row, with its `level` (its lowest reading), its `length`, and the
+// positions of its `first` and `last` readings.
+pub type Run<T> = run.Run<T>
+
+// What a missing reading does: it ends every run, or the runs carry on after it without counting
+// it.
+pub type Gaps = break_runs | pause_runs
+
+// The record runs of a series of readings, which may be of any ordered type.
+pub type Streaks<T: Ordered + Copy + Owned> {
+  pub readonly gaps: Gaps,
+  // How many readings have arrived, with the missing ones. It's also the next one's position.
+  pub readonly arrivals: Int,
+  current: Current<T>,
+  ended: Board<T>,
+}
+
+pub fn Streaks.new(gaps: Gaps) -> Streaks<T> {
+  Streaks { gaps, arrivals: 0, current: Current.new(), ended: Board.new() }
+}
+
+// Adds the next reading, or none if it's missing. A NaN counts as missing.
+pub fn Streaks.add_quietly(edit self, reading: T?) {
+  if reading is some(value) and has_order(value) {
+    @current.add(value, @arrivals, edit @ended)
+  } else if @gaps == :break_runs {
+    @current.offer_all(edit @ended)
+    @current.clear()
+  }
+
+  @arrivals += 1
+}
+
+// Returns the record for a threshold: the longest run of readings at or above it, which may still
+// be going. Of two that are equally long, it's the earlier. It's none if no reading was that high.
+pub fn Streaks.longest_at(self, threshold: T) -> Run<T>? {
+  ended = @ended.longest_at(threshold)
+  current = @current.run_at(threshold) else return ended
+  if ended is some(holder) and holder.length >= current.length { holder } else { current }
+}
+
+// Returns the run of readings at or above a threshold that's still going, if there is one.
+pub fn Streaks.current_at(self, threshold: T) -> Run<T>? { @current.run_at(threshold) }
+
+// A NaN isn't above, below or equal to anything, even itself.
+fn has_order<T: Ordered>(value: T) -> Bool { value == value }

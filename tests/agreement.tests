@@ -1,0 +1,48 @@
+// Compares the package with the model, after every reading of a series.
+import random
+import streaks { Gaps, Streaks }
+
+import ./model { Level }
+
+// The thresholds should have each reading, and one below and one above them all.
+fn expect_agreement(readings: [Int?], gaps: Gaps, thresholds: [Int]) {
+  var tracker = Streaks<Int>.new(gaps)
+  for position, reading in readings {
+    tracker.add_quietly(reading)
+    so_far = readings[..position + 1]
+    expect tracker.arrivals == so_far.size
+    for threshold in thresholds {
+      expect tracker.longest_at(threshold) == model.longest_at(so_far, gaps, threshold)
+      expect tracker.current_at(threshold) == model.current_at(so_far, gaps, threshold)
+    }
+  }
+}
+
+fn numbers_from(low: Int, high: Int) -> List<Int> { List.filled_by(high - low + 1, i => low + i) }
+
+test "generated series" (levels: List<Level?>, gaps: Gaps) {
+  expect_agreement(levels.map(level => level.map(value => Int(value))), gaps, numbers_from(-1, 5))
+}
+
+test "every series of six readings that are 1, 2, 3 or missing" {
+  set_time_limit(120s)
+  gaps = each(Gaps.all)
+  for code in 0..4.pow(6) {
+    digits = List.filled_by(6, place => code / 4.pow(place) % 4)
+    readings = digits.map(digit => if digit == 0 { none } else { some(digit) })
+    expect_agreement(readings, gaps, numbers_from(0, 4))
+  }
+}
+
+// Unlike the series above, these have long runs, and many records at a time.
+test "random walks with a few gaps" {
+  set_time_limit(120s)
+  gaps = each(Gaps.all)
+  var rng = random.new(each(1, 2, 3)), level = 15, readings = List<Int?>()
+  for _ in 0..200 {
+    level = (level + rng.below(7) - 3).clamp(0, 30)
+    readings.push(if rng.below(20) == 0 { none } else { some(level) })
+  }
+
+  expect_agreement(readings, gaps, numbers_from(-1, 31))
+}

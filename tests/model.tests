@@ -1,0 +1,38 @@
+// A slow, plain version of the package, which looks through all the readings for each question.
+import streaks { Gaps, Run }
+
+// With so few levels, generated readings often tie.
+pub type Level = Int where 0 <= it <= 4
+
+// Every run at or above the threshold, oldest first, and whether the last one is still going.
+fn runs_at(readings: [Int?], gaps: Gaps, threshold: Int) -> (List<Run<Int>>, Bool) {
+  var stretches = List<List<(Int, Int)>>(), is_going = false
+  for position, reading in readings {
+    if reading is some(value) and value >= threshold {
+      if not is_going { stretches.push([]) }
+      stretches[stretches.size - 1].push((position, value))
+      is_going = true
+    } else if reading is not none or gaps == :break_runs {
+      is_going = false
+    }
+  }
+
+  runs = stretches.map(stretch => Run {
+    level: stretch.map(pair => pair.1).sorted()[0],
+    length: stretch.size,
+    first: stretch[0].0,
+    last: stretch[stretch.size - 1].0,
+  })
+
+  (runs, is_going)
+}
+
+pub fn longest_at(readings: [Int?], gaps: Gaps, threshold: Int) -> Run<Int>? {
+  (runs, _) = runs_at(readings, gaps, threshold)
+  runs.first_where(run => runs.all(other => other.length <= run.length))
+}
+
+pub fn current_at(readings: [Int?], gaps: Gaps, threshold: Int) -> Run<Int>? {
+  (runs, is_going) = runs_at(readings, gaps, threshold)
+  if is_going { runs.last() } else { none }
+}
