@@ -48,8 +48,28 @@ pub fn Streaks.longest_at(self, threshold: T) -> Run<T>? {
   if ended is some(holder) and holder.length >= current.length { holder } else { current }
 }
 
+// Returns the record at the best level that was ever held for this many readings in a row. The run
+// may have gone on for longer. It's none if no run was that long.
+pub fn Streaks.highest_for(self, length: Int) -> Run<T>? {
+  @longest_at(try higher(@ended.highest_level(length), @current.highest_level(length)))
+}
+
+// Returns each run that holds the record for some threshold, from the lowest level to the highest.
+// Each holds it for the thresholds up to its own level that are above the level of the one before.
+pub fn Streaks.records(self) -> List<Run<T>> {
+  var board = copy @ended
+  @current.offer_all(edit board)
+  board.list()
+}
+
 // Returns the run of readings at or above a threshold that's still going, if there is one.
 pub fn Streaks.current_at(self, threshold: T) -> Run<T>? { @current.run_at(threshold) }
 
 // A NaN isn't above, below or equal to anything, even itself.
 fn has_order<T: Ordered>(value: T) -> Bool { value == value }
+
+fn higher<T: Ordered + Copy + Owned>(a: T?, b: T?) -> T? {
+  left = a else return b
+  right = b else return a
+  if left >= right { left } else { right }
+}

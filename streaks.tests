@@ -18,9 +18,24 @@ test "each threshold has its own record" {
   expect heat.current_at(26) == span(28, 3, 4, 6) and heat.current_at(29) is none
 }
 
+test "each length has its own best level" {
+  heat = tracking<Int>(:break_runs, [31, 33, 30, 25, 35, 36, 28])
+  expect heat.highest_for(1) == span(36, 1, 5, 5)
+  expect heat.highest_for(3) == span(30, 3, 0, 2)
+  expect heat.highest_for(4) == span(25, 7, 0, 6)
+  expect heat.highest_for(8) is none and heat.highest_for(Int.max_value()) is none
+  expect heat.highest_for(each(0, -1, Int.min_value())) == heat.highest_for(1)
+}
+
+test "the records include runs that are still going, and leave out those that were beaten" {
+  heat = tracking<Int>(:break_runs, [31, 33, 25, 35, 35, 35])
+  expect heat.records() == [span(25, 6, 0, 5), span(35, 3, 3, 5)]
+}
+
 test "there's no record before the first reading" {
   expect tracking<Int>(each(Gaps.all), []).longest_at(0) is none
-  expect tracking<Int>(each(Gaps.all), [none, none]).longest_at(0) is none
+  empty = tracking<Int>(each(Gaps.all), [none, none])
+  expect empty.longest_at(0) is none and empty.highest_for(1) is none and empty.records() == []
 }
 
 test "a missing reading breaks runs" {

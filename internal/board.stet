@@ -9,6 +9,11 @@ pub fn Board.new() -> Board<T> { Board { records: [] } }
 
 pub fn Board.longest_at(self, threshold: T) -> Run<T>? { @records.get(@count_below(threshold)) }
 
+// The level of the highest record that has at least this many readings.
+pub fn Board.highest_level(self, length: Int) -> T? {
+  @records.get(@count_lasting(length) - 1)?.level
+}
+
 // Gives the run each record that it breaks, and drops the runs that are left with none. Runs have
 // to be offered in the order that they ended, since a tie goes to the one that's already here.
 pub fn Board.offer(edit self, run: Run<T>) {

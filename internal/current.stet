@@ -20,6 +20,12 @@ pub fn Current.run_at(self, threshold: T) -> Run<T>? {
   @run_from(try @starts.get(@count_below(threshold)))
 }
 
+// The level of the highest run that has at least this many readings.
+pub fn Current.highest_level(self, length: Int) -> T? {
+  count = @starts.partition_point(start => @readings - start.earlier_readings >= length)
+  @starts.get(count - 1)?.level
+}
+
 // Continues the runs at or below the value, and ends the others, which are offered to the board.
 pub fn Current.add(edit self, value: T, position: Int, edit board: Board<T>) {
   var next = Start { level: value, first: position, earlier_readings: @readings }

@@ -15,6 +15,14 @@ fn expect_agreement(readings: [Int?], gaps: Gaps, thresholds: [Int]) {
       expect tracker.longest_at(threshold) == model.longest_at(so_far, gaps, threshold)
       expect tracker.current_at(threshold) == model.current_at(so_far, gaps, threshold)
     }
+
+    records = tracker.records()
+    expect records == model.records(so_far, gaps)
+    expect records.all(a => records.all(b => not (b.length > a.length and b.level > a.level)))
+  }
+
+  for length in 0..=readings.size + 1 {
+    expect tracker.highest_for(length) == model.highest_for(readings, gaps, length)
   }
 }
 

@@ -36,3 +36,15 @@ pub fn current_at(readings: [Int?], gaps: Gaps, threshold: Int) -> Run<Int>? {
   (runs, is_going) = runs_at(readings, gaps, threshold)
   if is_going { runs.last() } else { none }
 }
+
+pub fn highest_for(readings: [Int?], gaps: Gaps, length: Int) -> Run<Int>? {
+  records(readings, gaps).last_where(run => run.length >= length)
+}
+
+pub fn records(readings: [Int?], gaps: Gaps) -> List<Run<Int>> {
+  var levels = readings.filter_map(reading => reading).sorted()
+  levels.dedup()
+  var found = levels.filter_map(level => longest_at(readings, gaps, level))
+  found.dedup()
+  found
+}
