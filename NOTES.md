@@ -20,3 +20,4 @@
 ## Other rules that a user would notice
 - A run that's still going counts as soon as it's long enough. It needn't end to hold a record.
 - Asking for the best level over a length of 0 or less is the same as asking for a length of 1.
+- A run of one reading is a run like any other, so a single hot day can tie or break a record.

@@ -5,11 +5,20 @@ pub module
 
 import ./internal/board { Board }
 import ./internal/current { Current }
+import ./internal/news
+import ./internal/order { has_order, higher }
 import ./internal/run
 
 // A stretch of readings in a row, with its `level` (its lowest reading), its `length`, and the
 // positions of its `first` and `last` readings.
 pub type Run<T> = run.Run<T>
+
+// What a reading did to the record for each threshold that's `above` one value and `up_to` another.
+// It has the `outcome`, and the current `run` at those thresholds.
+pub type News<T: Ordered> = news.News<T>
+
+// One of `first`, `tied(record)`, `broke(record)` and `extended`.
+pub type Outcome<T> = news.Outcome<T>
 
 // What a missing reading does: it ends every run, or the runs carry on after it without counting
 // it.
@@ -29,6 +38,20 @@ pub fn Streaks.new(gaps: Gaps) -> Streaks<T> {
 }
 
 // Adds the next reading, or none if it's missing. A NaN counts as missing.
+//
+// Returns the records that it broke or tied, from the highest thresholds to the lowest.
+pub fn Streaks.add(edit self, reading: T?) -> List<News<T>> {
+  report = if reading is some(value) and has_order(value) {
+    news.report(value, @arrivals, @current, @ended)
+  } else {
+    List<News<T>>()
+  }
+
+  @add_quietly(reading)
+  report
+}
+
+// Adds a reading as `add` does, but doesn't work out the news. Use it to load a history.
 pub fn Streaks.add_quietly(edit self, reading: T?) {
   if reading is some(value) and has_order(value) {
     @current.add(value, @arrivals, edit @ended)
@@ -64,12 +87,3 @@ pub fn Streaks.records(self) -> List<Run<T>> {
 
 // Returns the run of readings at or above a threshold that's still going, if there is one.
 pub fn Streaks.current_at(self, threshold: T) -> Run<T>? { @current.run_at(threshold) }
-
-// A NaN isn't above, below or equal to anything, even itself.
-fn has_order<T: Ordered>(value: T) -> Bool { value == value }
-
-fn higher<T: Ordered + Copy + Owned>(a: T?, b: T?) -> T? {
-  left = a else return b
-  right = b else return a
-  if left >= right { left } else { right }
-}

@@ -78,3 +78,41 @@ test "readings can be text, or a record of the user's" {
   season = tracking<Result>(:break_runs, [Result { wins: 0, margin: 9 }, close, close])
   expect season.longest_at(Result { wins: 1, margin: 0 }) == span(close, 2, 1, 2)
 }
+
+fn outcome_at(news: [News<Int>], threshold: Int) -> Outcome<Int>? {
+  news.first_where(item => item.covers(threshold))?.outcome
+}
+
+test "the first reading sets the record for every threshold up to it" {
+  var heat = Streaks<Int>.new(:break_runs)
+  expect heat.add(30) == [News { outcome: :first, run: span(30, 1, 0, 0), above: none, up_to: 30 }]
+}
+
+test "a run ties a record, then breaks it, then extends it" {
+  var heat = tracking<Int>(:break_runs, [30, 30, 20])
+  record = span(30, 2, 0, 1)
+  expect outcome_at(heat.add(30), 30) is none
+  expect outcome_at(heat.add(30), 30) == :tied(record) and heat.longest_at(30) == record
+  expect outcome_at(heat.add(30), 30) == :broke(record) and heat.longest_at(30) == span(30, 3, 3, 5)
+  expect outcome_at(heat.add(30), 30) == :extended
+}
+
+test "one reading can make different news at different thresholds" {
+  var heat = tracking<Int>(:break_runs, [25, 25, 25, none, 30, 30, none, 35, 35])
+  run = span(35, 3, 7, 9)
+  expect heat.add(35) == [
+    News { outcome: :extended, run, above: 30, up_to: 35 },
+    News { outcome: :broke(span(30, 2, 4, 5)), run, above: 25, up_to: 30 },
+    News { outcome: :tied(span(25, 3, 0, 2)), run, above: none, up_to: 25 },
+  ]
+}
+
+test "a run that cools down doesn't break its own record as if it were another's" {
+  var heat = tracking<Int>(:break_runs, [35, 35])
+  expect heat.add(30).map(item => item.outcome) == [Outcome<Int>.extended]
+}
+
+test "a missing reading makes no news, even during a record run" {
+  var heat = tracking<F64>(each(Gaps.all), [30.0, 30.0])
+  expect heat.add(each(none, some(0.0 / 0.0))).is_empty()
+}

@@ -14,6 +14,11 @@ pub fn Board.highest_level(self, length: Int) -> T? {
   @records.get(@count_lasting(length) - 1)?.level
 }
 
+// The level of the highest record that's below a threshold.
+pub fn Board.level_below(self, threshold: T) -> T? {
+  @records.get(@count_below(threshold) - 1)?.level
+}
+
 // Gives the run each record that it breaks, and drops the runs that are left with none. Runs have
 // to be offered in the order that they ended, since a tie goes to the one that's already here.
 pub fn Board.offer(edit self, run: Run<T>) {

@@ -26,6 +26,11 @@ pub fn Current.highest_level(self, length: Int) -> T? {
   @starts.get(count - 1)?.level
 }
 
+// The level of the highest run that's below a threshold.
+pub fn Current.level_below(self, threshold: T) -> T? {
+  @starts.get(@count_below(threshold) - 1)?.level
+}
+
 // Continues the runs at or below the value, and ends the others, which are offered to the board.
 pub fn Current.add(edit self, value: T, position: Int, edit board: Board<T>) {
   var next = Start { level: value, first: position, earlier_readings: @readings }

@@ -6,18 +6,31 @@ import ./model { Level }
 
 // The thresholds should have each reading, and one below and one above them all.
 fn expect_agreement(readings: [Int?], gaps: Gaps, thresholds: [Int]) {
-  var tracker = Streaks<Int>.new(gaps)
+  var tracker = Streaks<Int>.new(gaps), quiet = Streaks<Int>.new(gaps)
   for position, reading in readings {
-    tracker.add_quietly(reading)
+    news = tracker.add(reading)
+    quiet.add_quietly(reading)
     so_far = readings[..position + 1]
     expect tracker.arrivals == so_far.size
     for threshold in thresholds {
       expect tracker.longest_at(threshold) == model.longest_at(so_far, gaps, threshold)
       expect tracker.current_at(threshold) == model.current_at(so_far, gaps, threshold)
+
+      about = news.filter(item => item.covers(threshold))
+      expect about.size <= 1
+      expect about.first()?.outcome == model.outcome_at(so_far, gaps, threshold)
+      expect about.all(item => item.run == model.current_at(so_far, gaps, threshold))
+    }
+
+    // No band is empty, they come from the top down, and none is cut in two for no reason.
+    expect news.all(item => item.covers(item.up_to))
+    for at in 1..news.size {
+      expect news[at - 1].above is some(floor) and floor >= news[at].up_to
+      expect news[at - 1].run != news[at].run or news[at - 1].outcome != news[at].outcome
     }
 
     records = tracker.records()
-    expect records == model.records(so_far, gaps)
+    expect records == model.records(so_far, gaps) and records == quiet.records()
     expect records.all(a => records.all(b => not (b.length > a.length and b.level > a.level)))
   }
 

@@ -1,5 +1,5 @@
 // A slow, plain version of the package, which looks through all the readings for each question.
-import streaks { Gaps, Run }
+import streaks { Gaps, Outcome, Run }
 
 // With so few levels, generated readings often tie.
 pub type Level = Int where 0 <= it <= 4
@@ -47,4 +47,14 @@ pub fn records(readings: [Int?], gaps: Gaps) -> List<Run<Int>> {
   var found = levels.filter_map(level => longest_at(readings, gaps, level))
   found.dedup()
   found
+}
+
+// What the last reading did to the record for a threshold, going by the record before it arrived.
+pub fn outcome_at(readings: [Int?], gaps: Gaps, threshold: Int) -> Outcome<Int>? {
+  if readings[readings.size - 1] is none { return none }
+  run = try current_at(readings, gaps, threshold)
+  record = longest_at(readings[..readings.size - 1], gaps, threshold) else return :first
+  if run.length < record.length { return none }
+  if run.length == record.length { return :tied(record) }
+  if run.first == record.first { :extended } else { :broke(record) }
 }

@@ -1,0 +1,73 @@
+// Works out which records a reading breaks or ties.
+import ./board { Board }
+import ./current { Current }
+import ./order { higher }
+import ./run { Run }
+
+pub type Outcome<T> =
+  | first          // No reading was this high before, so there was no record to break.
+  | tied(Run<T>)   // The run is now as long as this earlier one, which keeps the record.
+  | broke(Run<T>)  // The run has just passed this earlier one, and takes its record.
+  | extended       // The run had the record already, and has made it longer.
+
+// What a reading did to the record for each threshold in a band.
+pub data News<T: Ordered> {
+  outcome: Outcome<T>,
+  run: Run<T>,  // The current run at those thresholds, which ends with this reading.
+  above: T?,    // The band starts just above this. It's none if the band has no lower end.
+  up_to: T,     // The band's highest threshold, which makes the best headline.
+}
+
+// Whether this news is about the record for a threshold.
+pub fn News.covers(self, threshold: T) -> Bool {
+  @up_to >= threshold and not (@above is some(floor) and floor >= threshold)
+}
+
+// The news that a value would make if it arrived now, from the highest band to the lowest.
+pub fn report<T: Ordered + Copy + Owned>(
+  value: T,
+  position: Int,
+  current: Current<T>,
+  ended: Board<T>,
+) -> List<News<T>> {
+  var news = List<News<T>>(), ceiling: T? = value
+  while ceiling is some(up_to) {
+    run = continued(current.run_at(up_to), value, position)
+    holder = ended.longest_at(up_to)
+    if holder is some(record) and record.length > run.length {
+      // Lower thresholds have records that are at least as long, so skip to a run that could tie
+      // one.
+      ceiling = current.highest_level(record.length - 1)
+      continue
+    }
+
+    // The band ends where the current run changes, or the record that it has to be compared with.
+    outcome = outcome_of(run, holder)
+    next_rival = match outcome {
+      :tied(_) | :broke(_) => ended.level_below(up_to)
+      :first | :extended => ended.highest_level(run.length - 1)
+    }
+
+    above = higher(current.level_below(up_to), next_rival)
+    news.push(News { outcome, run, above, up_to })
+    ceiling = above
+  }
+
+  news
+}
+
+// The run with one more reading, or a new one if none was going.
+fn continued<T: Ordered + Copy + Owned>(going: Run<T>?, value: T, position: Int) -> Run<T> {
+  run = going else return Run { level: value, length: 1, first: position, last: position }
+  level = if run.level < value { run.level } else { value }
+  Run { level, length: run.length + 1, first: run.first, last: position }
+}
+
+// How a run that has just grown compares with the best that has ended, which is no longer than it.
+fn outcome_of<T: Copy + Owned>(run: Run<T>, holder: Run<T>?) -> Outcome<T> {
+  match holder {
+    some(record) if record.length == run.length => :tied(record)
+    some(record) if record.length == run.length - 1 => :broke(record)
+    else => if run.length == 1 { :first } else { :extended }
+  }
+}
