@@ -29,23 +29,33 @@ fn series(shape: Shape, size: Size) -> List<Int> {
   })
 }
 
+fn time_loading(readings: [Int]) -> Text {
+  var tracker = Streaks<Int>.new(:break_runs)
+  start = Clock.monotonic()
+  for reading in readings { tracker.add_quietly(reading) }
+  records = tracker.records().size
+  "{records} records in {(Clock.monotonic() - start).ms()} ms"
+}
+
+// While a series climbs, one reading can extend or tie every record, and the news is quadratic. So
+// this stops early once there are five items for each reading in the series.
+fn time_reporting(readings: [Int]) -> Text {
+  var tracker = Streaks<Int>.new(:break_runs), news = 0
+  start = Clock.monotonic()
+  for reading in readings {
+    news += tracker.add(reading).size
+    if news >= 5 * readings.size { break }
+  }
+
+  "{news} news from {tracker.arrivals} readings in {(Clock.monotonic() - start).ms()} ms"
+}
+
 fn main() -> u8 {
   [argument] = Env.args() else return usage()
   size = Size.of(argument.to_int() else return usage()) else return usage()
   for shape in Shape.all {
     readings = series(shape, size)
-    var tracker = Streaks<Int>.new(:break_runs), news = 0
-
-    // In these, each new high ties or extends every record, so the news alone would be quadratic.
-    is_quiet = shape is :rising | :spikes | :widening | :two_climbs
-    start = Clock.monotonic()
-    for reading in readings {
-      if is_quiet { tracker.add_quietly(reading) } else { news += tracker.add(reading).size }
-    }
-
-    records = tracker.records().size
-    elapsed = Clock.monotonic() - start
-    Console.print("{shape.name}: {records} records, {news} news, {elapsed.ms()} ms")
+    Console.print("{shape.name}: {time_loading(readings)}; {time_reporting(readings)}")
   }
 
   0

@@ -1,11 +1,12 @@
 // The record board: of the runs that have been offered, the longest for each threshold.
 import ./run { Run }
+import ./tree_list { TreeList }
 
 // The records form a staircase. Each is at a higher level than the one before it, and is no longer.
 // So the record for a threshold is the first one that's at or above it.
-pub type Board<T: Ordered + Copy + Owned> { records: List<Run<T>> }
+pub type Board<T: Ordered + Copy + Owned> { records: TreeList<Run<T>> }
 
-pub fn Board.new() -> Board<T> { Board { records: [] } }
+pub fn Board.new() -> Board<T> { Board { records: :empty } }
 
 pub fn Board.longest_at(self, threshold: T) -> Run<T>? { @records.get(@count_below(threshold)) }
 
@@ -27,12 +28,11 @@ pub fn Board.offer(edit self, run: Run<T>) {
 
   start = @count_lasting(run.length)
   end = @records.partition_point(record => record.level <= run.level)
-  @records.remove_range(start, end)
-  @records.insert(start, run)
+  @records.replace_range(start, end, run)
 }
 
 // The records, from the lowest level to the highest.
-pub fn Board.list(self) -> List<Run<T>> { @records }
+pub fn Board.list(self) -> List<Run<T>> { @records.list() }
 
 fn Board.count_below(self, threshold: T) -> Int {
   @records.partition_point(record => not (record.level >= threshold))

@@ -1,0 +1,128 @@
+// A list that's kept as a weight-balanced tree, so that an item anywhere in it can be read,
+// inserted or removed in logarithmic time. std's SortedMap won't do for the board, since a float
+// isn't a key.
+
+pub type TreeList<T: Copy + Owned> = empty | branch(Branch<T>)
+
+pub type Branch<T: Copy + Owned> { size: Size, left: TreeList<T>, item: T, right: TreeList<T> }
+
+pub fn TreeList.size(self) -> Size {
+  if self is :branch(branch) { branch.size } else { 0 }
+}
+
+pub fn TreeList.get(self, index: Int) -> read T? {
+  var rest: read TreeList<T> = self, skipped = 0
+  while rest is :branch(branch) {
+    here = skipped + branch.left.size()
+    if index == here { return branch.item }
+    if index < here {
+      rest = branch.left
+    } else {
+      skipped = here + 1
+      rest = branch.right
+    }
+  }
+
+  none
+}
+
+// How many items pass a test. Those that pass have to come before those that don't.
+pub fn TreeList.partition_point(self, passes: fn(T) -> Bool) -> Int {
+  var rest: read TreeList<T> = self, passed = 0
+  while rest is :branch(branch) {
+    if passes(branch.item) {
+      passed += branch.left.size() + 1
+      rest = branch.right
+    } else {
+      rest = branch.left
+    }
+  }
+
+  passed
+}
+
+pub fn TreeList.list(self) -> List<T> {
+  var items = List<T>()
+  @append_to(edit items)
+  items
+}
+
+// Puts one item in place of those from `start` up to but not including `end`, which may be none.
+pub fn TreeList.replace_range(edit self, start: Int, end: Int, take item: T) {
+  require 0 <= start <= end <= @size()
+
+  var tree = replace(edit self, :empty)
+  for _ in start..end { tree = without(tree, start) }
+  self = with_item(tree, start, item)
+}
+
+fn TreeList.append_to(self, edit items: List<T>) {
+  :branch(branch) = self else return
+  branch.left.append_to(edit items)
+  items.push(branch.item)
+  branch.right.append_to(edit items)
+}
+
+fn with_item<T: Copy + Owned>(take tree: TreeList<T>, index: Int, take added: T) -> TreeList<T> {
+  :branch(Branch { left, item, right, .. }) = take tree else return joined(:empty, added, :empty)
+  here = left.size()
+  if index <= here {
+    balanced(with_item(left, index, added), item, right)
+  } else {
+    balanced(left, item, with_item(right, index - here - 1, added))
+  }
+}
+
+fn without<T: Copy + Owned>(take tree: TreeList<T>, index: Int) -> TreeList<T> {
+  :branch(Branch { left, item, right, .. }) = take tree else panic("the index is in the list")
+  here = left.size()
+  if index < here { return balanced(without(left, index), item, right) }
+  if index > here {
+    return balanced(left, item, without(right, index - here - 1))
+  }
+
+  next = copy (right.get(0) else return left)
+  balanced(left, next, without(right, 0))
+}
+
+// Joins two sides that were in balance before one of them gained or lost an item. The ratios 3 and
+// 2 are the only whole numbers for which one single or double rotation always restores the balance.
+fn balanced<T: Copy + Owned>(
+  take left: TreeList<T>,
+  take item: T,
+  take right: TreeList<T>,
+) -> TreeList<T> {
+  if weight(right) > 3 * weight(left) {
+    is_double = right is :branch(heavy) and weight(heavy.left) >= 2 * weight(heavy.right)
+    rotated_left(joined(left, item, if is_double { rotated_right(right) } else { right }))
+  } else if weight(left) > 3 * weight(right) {
+    is_double = left is :branch(heavy) and weight(heavy.right) >= 2 * weight(heavy.left)
+    rotated_right(joined(if is_double { rotated_left(left) } else { left }, item, right))
+  } else {
+    joined(left, item, right)
+  }
+}
+
+fn rotated_left<T: Copy + Owned>(take tree: TreeList<T>) -> TreeList<T> {
+  :branch(Branch { left, item, right: :branch(rising), .. }) =
+    take tree else panic("the heavy side has an item")
+
+  joined(joined(left, item, rising.left), rising.item, rising.right)
+}
+
+fn rotated_right<T: Copy + Owned>(take tree: TreeList<T>) -> TreeList<T> {
+  :branch(Branch { left: :branch(rising), item, right, .. }) =
+    take tree else panic("the heavy side has an item")
+
+  joined(rising.left, rising.item, joined(rising.right, item, right))
+}
+
+fn joined<T: Copy + Owned>(
+  take left: TreeList<T>,
+  take item: T,
+  take right: TreeList<T>,
+) -> TreeList<T> {
+  :branch(Branch { size: left.size() + right.size() + 1, left, item, right })
+}
+
+fn weight<T: Copy + Owned>(tree: TreeList<T>) -> Int { tree.size() + 1 }

@@ -1,0 +1,14 @@
+#!/bin/sh
+# Runs a million readings of each shape through the built benchmark. That takes seconds, and would
+# take many minutes if keeping a record cost time in proportion to the number of records.
+set -e
+stet build bench/main.stet -o tmp/large_bench
+timeout 120 tmp/large_bench 1000000 > tmp/large.txt
+cat tmp/large.txt
+
+grep -q '^constant: 1 records .*; 1000000 news from 1000000 readings' tmp/large.txt
+grep -q '^falling: 1000000 records .*; 1000000 news from 1000000 readings' tmp/large.txt
+grep -q '^rising: 1000000 records' tmp/large.txt
+grep -q '^spikes: 500000 records' tmp/large.txt
+grep -q '^widening: 1000000 records' tmp/large.txt
+grep -q '^two_climbs: 250004 records' tmp/large.txt
