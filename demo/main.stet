@@ -2,37 +2,9 @@
 // ends with the summer's records.
 import streaks { News, Run, Streaks }
 
-const june: List<Int?> = [
-  22,
-  24,
-  27,
-  30,
-  31,
-  30,
-  26,
-  23,
-  21,
-  22,
-  25,
-  28,
-  28,
-  29,
-  28,
-  28,
-  24,
-  none,
-  22,
-  26,
-  33,
-  34,
-  27,
-  24,
-  23,
-  25,
-  26,
-  24,
-  22,
-  20,
+const june: List<Int> = [
+  22, 24, 27, 30, 31, 30, 26, 23, 21, 22, 25, 28, 28, 29, 28,
+  28, 24, 23, 22, 26, 33, 34, 27, 24, 23, 25, 26, 24, 22, 20,
 ]
 
 const july: List<Int?> = [24, 29, 31, 32, none, 32, 35, 30, 27, 19]
