@@ -5,14 +5,26 @@
 pub type TreeList<T: Copy + Owned> = empty | branch(Branch<T>)
 
 pub type Branch<T: Copy + Owned> { size: Size, left: TreeList<T>, item: T, right: TreeList<T> }
+  claim @size == @left.items().size + 1 + @right.items().size
+
+pub spec fn TreeList.items(self) -> [T] {
+  :branch(branch) = self else return []
+  branch.left.items() + [branch.item] + branch.right.items()
+}
 
 pub fn TreeList.size(self) -> Size {
+  claim result == @items().size
+
   if self is :branch(branch) { branch.size } else { 0 }
 }
 
 pub fn TreeList.get(self, index: Int) -> read T? {
+  claim identical(result, @items().get(index))
+
   var rest: read TreeList<T> = self, skipped = 0
   while rest is :branch(branch) {
+    invariant identical(@items().get(index), rest.items().get(index - skipped))
+
     here = skipped + branch.left.size()
     if index == here { return branch.item }
     if index < here {
@@ -28,8 +40,19 @@ pub fn TreeList.get(self, index: Int) -> read T? {
 
 // How many items pass a test. Those that pass have to come before those that don't.
 pub fn TreeList.partition_point(self, passes: fn(T) -> Bool) -> Int {
+  claim 0 <= result <= @items().size
+  claim result == 0 or passes(@items()[result - 1])
+  claim result == @items().size or not passes(@items()[result])
+
   var rest: read TreeList<T> = self, passed = 0
   while rest is :branch(branch) {
+    spec end = passed + rest.items().size
+
+    invariant 0 <= passed and end <= @items().size
+    invariant identical(rest.items(), @items()[passed..end])
+    invariant passed == 0 or passes(@items()[passed - 1])
+    invariant end == @items().size or not passes(@items()[end])
+
     if passes(branch.item) {
       passed += branch.left.size() + 1
       rest = branch.right
@@ -42,6 +65,8 @@ pub fn TreeList.partition_point(self, passes: fn(T) -> Bool) -> Int {
 }
 
 pub fn TreeList.list(self) -> List<T> {
+  claim identical(result, @items())
+
   var items = List<T>()
   @append_to(edit items)
   items
@@ -50,13 +75,21 @@ pub fn TreeList.list(self) -> List<T> {
 // Puts one item in place of those from `start` up to but not including `end`, which may be none.
 pub fn TreeList.replace_range(edit self, start: Int, end: Int, take item: T) {
   require 0 <= start <= end <= @size()
+  claim identical(@items(), (old self).items()[..start] + [old item] + (old self).items()[end..])
 
   var tree = replace(edit self, :empty)
-  for _ in start..end { tree = without(tree, start) }
+  for at in start..end {
+    invariant identical(tree.items(), (old self).items()[..start] + (old self).items()[at..])
+
+    tree = without(tree, start)
+  }
+
   self = with_item(tree, start, item)
 }
 
 fn TreeList.append_to(self, edit items: List<T>) {
+  claim identical(items, old items + @items())
+
   :branch(branch) = self else return
   branch.left.append_to(edit items)
   items.push(branch.item)
@@ -64,6 +97,10 @@ fn TreeList.append_to(self, edit items: List<T>) {
 }
 
 fn with_item<T: Copy + Owned>(take tree: TreeList<T>, index: Int, take added: T) -> TreeList<T> {
+  spec before = (old tree).items()
+  proved require 0 <= index <= before.size
+  claim identical(result.items(), before[..index] + [old added] + before[index..])
+
   :branch(Branch { left, item, right, .. }) = take tree else return joined(:empty, added, :empty)
   here = left.size()
   if index <= here {
@@ -74,6 +111,10 @@ fn with_item<T: Copy + Owned>(take tree: TreeList<T>, index: Int, take added: T)
 }
 
 fn without<T: Copy + Owned>(take tree: TreeList<T>, index: Int) -> TreeList<T> {
+  spec before = (old tree).items()
+  proved require 0 <= index < before.size
+  claim identical(result.items(), before[..index] + before[index + 1..])
+
   :branch(Branch { left, item, right, .. }) = take tree else panic("the index is in the list")
   here = left.size()
   if index < here { return balanced(without(left, index), item, right) }
@@ -92,6 +133,8 @@ fn balanced<T: Copy + Owned>(
   take item: T,
   take right: TreeList<T>,
 ) -> TreeList<T> {
+  claim identical(result.items(), (old left).items() + [old item] + (old right).items())
+
   if weight(right) > 3 * weight(left) {
     is_double = right is :branch(heavy) and weight(heavy.left) >= 2 * weight(heavy.right)
     rotated_left(joined(left, item, if is_double { rotated_right(right) } else { right }))
@@ -104,6 +147,8 @@ fn balanced<T: Copy + Owned>(
 }
 
 fn rotated_left<T: Copy + Owned>(take tree: TreeList<T>) -> TreeList<T> {
+  claim identical(result.items(), (old tree).items())
+
   :branch(Branch { left, item, right: :branch(rising), .. }) =
     take tree else panic("the heavy side has an item")
 
@@ -111,6 +156,8 @@ fn rotated_left<T: Copy + Owned>(take tree: TreeList<T>) -> TreeList<T> {
 }
 
 fn rotated_right<T: Copy + Owned>(take tree: TreeList<T>) -> TreeList<T> {
+  claim identical(result.items(), (old tree).items())
+
   :branch(Branch { left: :branch(rising), item, right, .. }) =
     take tree else panic("the heavy side has an item")
 
@@ -122,6 +169,8 @@ fn joined<T: Copy + Owned>(
   take item: T,
   take right: TreeList<T>,
 ) -> TreeList<T> {
+  claim identical(result.items(), (old left).items() + [old item] + (old right).items())
+
   :branch(Branch { size: left.size() + right.size() + 1, left, item, right })
 }
 
