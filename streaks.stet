@@ -3,11 +3,12 @@
 
 pub module
 
-import ./internal/board { Board }
-import ./internal/current { Current }
+import ./internal/board { Board, first_at }
+import ./internal/current { Current, hides_within }
 import ./internal/news
 import ./internal/order { has_order, higher }
 import ./internal/run
+import ./internal/scan { length_of, scan, stretch }
 
 // A stretch of readings in a row, with its `level` (its lowest reading), its `length`, and the
 // positions of its `first` and `last` readings.
@@ -20,8 +21,11 @@ pub type News<T: Ordered> = news.News<T>
 // One of `first`, `tied(record)`, `broke(record)` and `extended`.
 pub type Outcome<T> = news.Outcome<T>
 
-// What a missing reading does: it ends every run, or the runs carry on after it without counting
-// it.
+// These two are only for claims. internal/scan.stet defines the full scan that they come from.
+pub type Scan<T> = scan.Scan<T>
+pub type Stretch<T> = scan.Stretch<T>
+
+// Whether a missing reading ends every run, or the runs carry on after it without counting it.
 pub type Gaps = break_runs | pause_runs
 
 // The record runs of a series of readings, which may be of any ordered type.
@@ -31,16 +35,31 @@ pub type Streaks<T: Ordered + Copy + Owned> {
   pub readonly arrivals: Int,
   current: Current<T>,
   ended: Board<T>,
+  history: ProofOnly<List<T?>>,  // Every arrival. Only the claims have this, and it isn't stored.
 }
+  claim @arrivals == @history.size
+  // For every threshold, the two parts hold all that a full scan would know.
+  claim every threshold: T {
+    found = scan(@history, @gaps, threshold)
+    identical(@current.at(threshold), found.going)
+      and hides_within(@ended.at(threshold), found.finished, length_of(found.going))
+  }
+
+// What a full scan of every reading so far would find for a threshold.
+pub spec fn Streaks.scan(self, threshold: T) -> Scan<T> { scan(@history, @gaps, threshold) }
 
 pub fn Streaks.new(gaps: Gaps) -> Streaks<T> {
-  Streaks { gaps, arrivals: 0, current: Current.new(), ended: Board.new() }
+  claim result.gaps == gaps and result.history.is_empty()
+
+  Streaks { gaps, arrivals: 0, current: Current.new(), ended: Board.new(), history: proof_only([]) }
 }
 
 // Adds the next reading, or none if it's missing. A NaN counts as missing.
 //
 // Returns the records that it broke or tied, from the highest thresholds to the lowest.
 pub fn Streaks.add(edit self, reading: T?) -> List<News<T>> {
+  claim @gaps == old @gaps and identical(@history, old @history + [reading])
+
   report = if reading is some(value) and has_order(value) {
     news.report(value, @arrivals, @current, @ended)
   } else {
@@ -53,6 +72,8 @@ pub fn Streaks.add(edit self, reading: T?) -> List<News<T>> {
 
 // Adds a reading as `add` does, but doesn't work out the news. Use it to load a history.
 pub fn Streaks.add_quietly(edit self, reading: T?) {
+  claim @gaps == old @gaps and identical(@history, old @history + [reading])
+
   if reading is some(value) and has_order(value) {
     @current.add(value, @arrivals, edit @ended)
   } else if @gaps == :break_runs {
@@ -61,11 +82,14 @@ pub fn Streaks.add_quietly(edit self, reading: T?) {
   }
 
   @arrivals += 1
+  @history = proof_only(@history + [reading])
 }
 
 // Returns the record for a threshold: the longest run of readings at or above it, which may still
 // be going. Of two that are equally long, it's the earlier. It's none if no reading was that high.
 pub fn Streaks.longest_at(self, threshold: T) -> Run<T>? {
+  claim identical(stretch(result), @scan(threshold).record())
+
   ended = @ended.longest_at(threshold)
   current = @current.run_at(threshold) else return ended
   if ended is some(holder) and holder.length >= current.length { holder } else { current }
@@ -74,16 +98,42 @@ pub fn Streaks.longest_at(self, threshold: T) -> Run<T>? {
 // Returns the record at the best level that was ever held for this many readings in a row. The run
 // may have gone on for longer. It's none if no run was that long.
 pub fn Streaks.highest_for(self, length: Int) -> Run<T>? {
+  claim if result is some(best) {
+    best.length >= length and identical(stretch(result), @scan(best.level).record())
+  }
+
+  // No higher level was held for that long.
+  claim every threshold: T {
+    if @scan(threshold).record() is some(record) and record.length >= length {
+      result is some(best) and best.level >= threshold
+    }
+  }
+
   @longest_at(try higher(@ended.highest_level(length), @current.highest_level(length)))
 }
 
 // Returns each run that holds the record for some threshold, from the lowest level to the highest.
 // Each holds it for the thresholds up to its own level that are above the level of the one before.
 pub fn Streaks.records(self) -> List<Run<T>> {
+  claim every threshold: T {
+    identical(first_at(result, threshold), @scan(threshold).record())
+  }
+
+  claim every kept in result { identical(stretch(some(kept)), @scan(kept.level).record()) }
+
+  // No record is beaten on both length and level by another.
+  claim every kept in result {
+    not any other in result { other.length > kept.length and other.level >= kept.level }
+  }
+
   var board = copy @ended
   @current.offer_all(edit board)
   board.list()
 }
 
 // Returns the run of readings at or above a threshold that's still going, if there is one.
-pub fn Streaks.current_at(self, threshold: T) -> Run<T>? { @current.run_at(threshold) }
+pub fn Streaks.current_at(self, threshold: T) -> Run<T>? {
+  claim identical(stretch(result), @scan(threshold).going)
+
+  @current.run_at(threshold)
+}

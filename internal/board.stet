@@ -1,28 +1,70 @@
 // The record board: of the runs that have been offered, the longest for each threshold.
 import ./run { Run }
+import ./scan { Stretch, length_of, longer, reaches, stretch }
 import ./tree_list { TreeList }
 
 // The records form a staircase. Each is at a higher level than the one before it, and is no longer.
 // So the record for a threshold is the first one that's at or above it.
 pub type Board<T: Ordered + Copy + Owned> { records: TreeList<Run<T>> }
+  claim is_staircase(@records.items())
 
-pub fn Board.new() -> Board<T> { Board { records: :empty } }
+pub spec fn is_staircase<T: Ordered>(runs: [Run<T>]) -> Bool {
+  every j in 0..runs.size {
+    runs[j].length > 0 and runs[j].level == runs[j].level and every i in 0..j {
+      runs[i].level < runs[j].level and runs[i].length >= runs[j].length
+    }
+  }
+}
 
-pub fn Board.longest_at(self, threshold: T) -> Run<T>? { @records.get(@count_below(threshold)) }
+pub spec fn first_at<T: Ordered + Copy>(runs: [Run<T>], threshold: T) -> Stretch<T>? {
+  stretch(runs[try runs.find_where(run => run.level >= threshold)])
+}
+
+pub spec fn Board.at(self, threshold: T) -> Stretch<T>? { first_at(@records.items(), threshold) }
+
+pub fn Board.new() -> Board<T> {
+  claim every threshold: T { result.at(threshold) is none }
+
+  Board { records: :empty }
+}
+
+pub fn Board.longest_at(self, threshold: T) -> Run<T>? {
+  claim identical(stretch(result), @at(threshold))
+
+  @records.get(@count_below(threshold))
+}
 
 // The level of the highest record that has at least this many readings.
 pub fn Board.highest_level(self, length: Int) -> T? {
+  claim every threshold: T {
+    reaches(result, threshold) == (length_of(@at(threshold)) >= max(length, 1))
+  }
+
   @records.get(@count_lasting(length) - 1)?.level
 }
 
 // The level of the highest record that's below a threshold.
 pub fn Board.level_below(self, threshold: T) -> T? {
+  claim not reaches(result, threshold)
+  claim every lower: T {
+    if lower <= threshold and not reaches(result, lower) { identical(@at(lower), @at(threshold)) }
+  }
+
   @records.get(@count_below(threshold) - 1)?.level
 }
 
 // Gives the run each record that it breaks, and drops the runs that are left with none. Runs have
 // to be offered in the order that they ended, since a tie goes to the one that's already here.
 pub fn Board.offer(edit self, run: Run<T>) {
+  proved require run.length > 0 and run.level == run.level
+  claim every threshold: T {
+    before = (old self).at(threshold)
+    identical(
+      @at(threshold),
+      if run.level >= threshold { longer(before, stretch(run)) } else { before },
+    )
+  }
+
   at = @count_below(run.level)
   if @records.get(at) is some(holder) and holder.length >= run.length { return }
 
@@ -32,12 +74,23 @@ pub fn Board.offer(edit self, run: Run<T>) {
 }
 
 // The records, from the lowest level to the highest.
-pub fn Board.list(self) -> List<Run<T>> { @records.list() }
+pub fn Board.list(self) -> List<Run<T>> {
+  claim is_staircase(result)
+  claim every threshold: T { identical(first_at(result, threshold), @at(threshold)) }
+
+  @records.list()
+}
 
 fn Board.count_below(self, threshold: T) -> Int {
+  claim 0 <= result <= @records.items().size
+  claim every i, record in @records.items() { (record.level >= threshold) == (i >= result) }
+
   @records.partition_point(record => not (record.level >= threshold))
 }
 
 fn Board.count_lasting(self, length: Int) -> Int {
+  claim 0 <= result <= @records.items().size
+  claim every i, record in @records.items() { (record.length >= length) == (i < result) }
+
   @records.partition_point(record => record.length >= length)
 }

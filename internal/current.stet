@@ -1,6 +1,7 @@
 // The runs that are still going, for every threshold at once.
 import ./board { Board }
 import ./run { Run }
+import ./scan { Stretch, grown, length_of, longer, reaches, stretch }
 
 // Where a run began. Its length and its end aren't stored, so a reading lengthens every run that it
 // continues without visiting any of them.
@@ -13,28 +14,117 @@ pub type Current<T: Ordered + Copy + Owned> {
   readings: Int,  // How many have ever been added.
   last: Int,      // The position of the latest one.
 }
+  claim are_nested(@starts, @readings)
 
-pub fn Current.new() -> Current<T> { Current { starts: [], readings: 0, last: -1 } }
+spec fn are_nested<T: Ordered>(starts: [Start<T>], readings: Int) -> Bool {
+  readings >= 0 and every j in 0..starts.size {
+    0 <= starts[j].earlier_readings < readings
+      and starts[j].level == starts[j].level
+      and every i in 0..j {
+        starts[i].level < starts[j].level
+          and starts[i].earlier_readings < starts[j].earlier_readings
+      }
+  }
+}
+
+spec fn stretch_from<T: Copy>(start: Start<T>, readings: Int, last: Int) -> Stretch<T> {
+  Stretch {
+    level: start.level,
+    length: readings - start.earlier_readings,
+    first: start.first,
+    last,
+  }
+}
+
+pub spec fn Current.at(self, threshold: T) -> Stretch<T>? {
+  index = try @starts.find_where(start => start.level >= threshold)
+  stretch_from(@starts[index], @readings, @last)
+}
+
+// Whether a board differs at most by a part of the run that's going. That part ended for a higher
+// threshold, and for this one it's beaten already.
+pub spec fn hides_within<T: Copy>(now: Stretch<T>?, before: Stretch<T>?, limit: Int) -> Bool {
+  identical(now, before) or length_of(before) < length_of(now) < limit
+}
+
+pub fn Current.new() -> Current<T> {
+  claim every threshold: T { result.at(threshold) is none }
+
+  Current { starts: [], readings: 0, last: -1 }
+}
 
 pub fn Current.run_at(self, threshold: T) -> Run<T>? {
+  claim identical(stretch(result), @at(threshold))
+
   @run_from(try @starts.get(@count_below(threshold)))
 }
 
 // The level of the highest run that has at least this many readings.
 pub fn Current.highest_level(self, length: Int) -> T? {
+  claim every threshold: T {
+    reaches(result, threshold) == (length_of(@at(threshold)) >= max(length, 1))
+  }
+
   count = @starts.partition_point(start => @readings - start.earlier_readings >= length)
   @starts.get(count - 1)?.level
 }
 
 // The level of the highest run that's below a threshold.
 pub fn Current.level_below(self, threshold: T) -> T? {
+  claim not reaches(result, threshold)
+  claim every lower: T {
+    if lower <= threshold and not reaches(result, lower) { identical(@at(lower), @at(threshold)) }
+  }
+
   @starts.get(@count_below(threshold) - 1)?.level
 }
 
 // Continues the runs at or below the value, and ends the others, which are offered to the board.
 pub fn Current.add(edit self, value: T, position: Int, edit board: Board<T>) {
+  proved require value == value
+  claim every threshold: T {
+    if value >= threshold {
+      identical(@at(threshold), some(grown((old self).at(threshold), value, position)))
+    } else {
+      @at(threshold) is none
+    }
+  }
+
+  claim every threshold: T {
+    if value >= threshold {
+      hides_within(board.at(threshold), (old board).at(threshold), length_of(@at(threshold)))
+    } else {
+      identical(board.at(threshold), longer((old board).at(threshold), (old self).at(threshold)))
+    }
+  }
+
   var next = Start { level: value, first: position, earlier_readings: @readings }
   while @starts.last() is some(top) and top.level >= value {
+    spec all = old @starts
+
+    invariant @starts.size <= all.size and identical(@starts, all[..@starts.size])
+    invariant @readings == old @readings and @last == old @last
+    invariant every i in @starts.size..all.size { all[i].level >= value }
+    invariant identical(next.level, value)
+    invariant if @starts.size == all.size {
+      next.first == position and next.earlier_readings == @readings
+    } else {
+      next.first == all[@starts.size].first
+        and next.earlier_readings == all[@starts.size].earlier_readings
+    }
+
+    invariant every threshold: T {
+      if value >= threshold or reaches(@starts.last()?.level, threshold) {
+        hides_within(
+          board.at(threshold),
+          (old board).at(threshold),
+          @readings - next.earlier_readings + 1,
+        )
+      } else {
+        identical(board.at(threshold), longer((old board).at(threshold), (old self).at(threshold)))
+      }
+    }
+
     if top.level > value { board.offer(@run_from(top)) }
 
     // The run at the new value's level reaches back over this one.
@@ -50,12 +140,37 @@ pub fn Current.add(edit self, value: T, position: Int, edit board: Board<T>) {
 
 // Offers every run to the board, as it stands now.
 pub fn Current.offer_all(self, edit board: Board<T>) {
-  for start in reverse @starts { board.offer(@run_from(start)) }
+  claim every threshold: T {
+    identical(board.at(threshold), longer((old board).at(threshold), @at(threshold)))
+  }
+
+  for at, start in reverse @starts {
+    invariant every threshold: T {
+      if at > 0 and @starts[at - 1].level >= threshold {
+        hides_within(
+          board.at(threshold),
+          (old board).at(threshold),
+          @readings - @starts[at - 1].earlier_readings,
+        )
+      } else {
+        identical(board.at(threshold), longer((old board).at(threshold), @at(threshold)))
+      }
+    }
+
+    board.offer(@run_from(start))
+  }
 }
 
-pub fn Current.clear(edit self) { @starts.clear() }
+pub fn Current.clear(edit self) {
+  claim every threshold: T { @at(threshold) is none }
+
+  @starts.clear()
+}
 
 fn Current.count_below(self, threshold: T) -> Int {
+  claim 0 <= result <= @starts.size
+  claim every i, start in @starts { (start.level >= threshold) == (i >= result) }
+
   @starts.partition_point(start => not (start.level >= threshold))
 }
 

@@ -1,0 +1,53 @@
+// What a full scan of the readings finds for one threshold. The package's claims are written in
+// these terms. None of this is ever compiled, and it calls none of the code that it describes.
+import ../streaks { Gaps }
+import ./run { Run }
+
+// A Run, but with numbers that have no limit.
+pub spec data Stretch<T> { level: T, length: Int, first: Int, last: Int }
+
+pub spec data Scan<T> {
+  finished: Stretch<T>?,  // The first of the longest runs that have ended.
+  going: Stretch<T>?,     // The run that hasn't ended.
+}
+
+pub spec fn scan<T: Ordered + Copy>(readings: [T?], gaps: Gaps, threshold: T) -> Scan<T> {
+  if readings.is_empty() { return Scan { finished: none, going: none } }
+  position = readings.size - 1
+  before = scan(readings[..position], gaps, threshold)
+  stopped = Scan { finished: before.record(), going: none }
+  if readings[position] is some(value) and value == value {
+    if value >= threshold {
+      Scan { ..before, going: grown(before.going, value, position) }
+    } else {
+      stopped
+    }
+  } else {
+    if gaps == :pause_runs { before } else { stopped }
+  }
+}
+
+pub spec fn Scan.record<T: Copy>(self) -> Stretch<T>? { longer(@finished, @going) }
+
+// A tie goes to the earlier run.
+pub spec fn longer<T: Copy>(earlier: Stretch<T>?, later: Stretch<T>?) -> Stretch<T>? {
+  if length_of(later) > length_of(earlier) { later } else { earlier }
+}
+
+pub spec fn grown<T: Ordered + Copy>(going: Stretch<T>?, value: T, position: Int) -> Stretch<T> {
+  run = going else return Stretch { level: value, length: 1, first: position, last: position }
+  lowest = if value <= run.level { value } else { run.level }
+  Stretch { level: lowest, length: run.length + 1, first: run.first, last: position }
+}
+
+pub spec fn length_of<T>(run: Stretch<T>?) -> Int { run?.length else 0 }
+
+pub spec fn stretch<T: Copy>(run: Run<T>?) -> Stretch<T>? {
+  Run { level, length, first, last } = try run
+  Stretch { level, length, first, last }
+}
+
+// Whether there's a level, and it's at or above a threshold.
+pub spec fn reaches<T: Ordered>(level: T?, threshold: T) -> Bool {
+  level is some(value) and value >= threshold
+}
