@@ -59,6 +59,23 @@ pub fn Streaks.new(gaps: Gaps) -> Streaks<T> {
 // Returns the records that it broke or tied, from the highest thresholds to the lowest.
 pub fn Streaks.add(edit self, reading: T?) -> List<News<T>> {
   claim @gaps == old @gaps and identical(@history, old @history + [reading])
+  claim news.descends(result)
+
+  // There's news for exactly the thresholds whose records were broken or tied, and it's true.
+  claim every threshold: T {
+    (reading is some(value)
+        and has_order(value)
+        and news.makes_news((old self).scan(threshold), value, threshold))
+      == any item in result { item.covers(threshold) }
+  }
+
+  claim every threshold: T {
+    every item in result {
+      if item.covers(threshold) {
+        reading is some(value) and item.is_true_of((old self).scan(threshold), value, old @arrivals)
+      }
+    }
+  }
 
   report = if reading is some(value) and has_order(value) {
     news.report(value, @arrivals, @current, @ended)

@@ -3,6 +3,7 @@ import ./board { Board }
 import ./current { Current }
 import ./order { higher }
 import ./run { Run }
+import ./scan { Scan, grown, length_of, reaches, stretch }
 
 pub type Outcome<T> =
   | first          // No reading was this high before, so there was no record to break.
@@ -23,6 +24,45 @@ pub fn News.covers(self, threshold: T) -> Bool {
   @up_to >= threshold and not (@above is some(floor) and floor >= threshold)
 }
 
+// Whether a value breaks or ties the record, given a threshold's scan from before it arrived.
+pub spec fn makes_news<T: Ordered + Copy>(before: Scan<T>, value: T, threshold: T) -> Bool {
+  value >= threshold and length_of(before.going) + 1 >= length_of(before.record())
+}
+
+// Whether the news has the right run and outcome, given a threshold's scan from before it arrived.
+pub spec fn News.is_true_of<T: Ordered + Copy>(
+  self,
+  before: Scan<T>,
+  value: T,
+  position: Int,
+) -> Bool {
+  had_record = length_of(before.going) > length_of(before.finished)
+  identical(stretch(some(@run)), some(grown(before.going, value, position))) and match @outcome {
+    :first => before.record() is none
+    :tied(record) =>
+      identical(stretch(some(record)), before.record()) and @run.length == record.length
+    :broke(record) => identical(stretch(some(record)), before.record())
+      and @run.length > record.length
+      and not had_record
+    :extended => had_record
+  }
+}
+
+// Whether no band is empty, and each is wholly below those before it.
+pub spec fn descends<T: Ordered + Copy>(news: [News<T>]) -> Bool {
+  every j in 0..news.size {
+    news[j].covers(news[j].up_to) and every i in 0..j { reaches(news[i].above, news[j].up_to) }
+  }
+}
+
+spec fn view<T: Ordered + Copy + Owned>(
+  current: Current<T>,
+  ended: Board<T>,
+  threshold: T,
+) -> Scan<T> {
+  Scan { finished: ended.at(threshold), going: current.at(threshold) }
+}
+
 // The news that a value would make if it arrived now, from the highest band to the lowest.
 pub fn report<T: Ordered + Copy + Owned>(
   value: T,
@@ -30,8 +70,46 @@ pub fn report<T: Ordered + Copy + Owned>(
   current: Current<T>,
   ended: Board<T>,
 ) -> List<News<T>> {
+  proved require value == value
+  claim descends(result)
+  claim every threshold: T {
+    makes_news(view(current, ended, threshold), value, threshold)
+      == any item in result { item.covers(threshold) }
+  }
+
+  claim every threshold: T {
+    every item in result {
+      if item.covers(threshold) {
+        item.is_true_of(view(current, ended, threshold), value, position)
+      }
+    }
+  }
+
   var news = List<News<T>>(), ceiling: T? = value
   while ceiling is some(up_to) {
+    invariant ceiling is none or ceiling is some(top) and top <= value
+    invariant descends(news)
+    invariant every item in news { item.up_to <= value }
+    invariant if ceiling is some(top) {
+      every item in news { reaches(item.above, top) }
+    }
+
+    invariant every threshold: T {
+      if not reaches(ceiling, threshold)
+          and makes_news(view(current, ended, threshold), value, threshold) {
+        any item in news { item.covers(threshold) }
+      }
+    }
+
+    invariant every threshold: T {
+      every item in news {
+        if item.covers(threshold) {
+          makes_news(view(current, ended, threshold), value, threshold)
+            and item.is_true_of(view(current, ended, threshold), value, position)
+        }
+      }
+    }
+
     run = continued(current.run_at(up_to), value, position)
     holder = ended.longest_at(up_to)
     if holder is some(record) and record.length > run.length {
