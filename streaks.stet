@@ -8,7 +8,7 @@ import ./internal/current { Current, hides_within }
 import ./internal/news
 import ./internal/order { has_order, higher }
 import ./internal/run
-import ./internal/scan { length_of, scan, stretch }
+import ./internal/scan { Arrival, length_of, scan, stretch }
 
 // A stretch of readings in a row, with its `level` (its lowest reading), its `length`, and the
 // positions of its `first` and `last` readings.
@@ -35,7 +35,7 @@ pub type Streaks<T: Ordered + Copy + Owned> {
   pub readonly arrivals: Int,
   current: Current<T>,
   ended: Board<T>,
-  history: ProofOnly<List<T?>>,  // Every arrival. Only the claims have this, and it isn't stored.
+  history: ProofOnly<List<Arrival<T>>>,  // Only the claims have this, and it isn't stored.
 }
   claim @arrivals == @history.size
   // For every threshold, the two parts hold all that a full scan would know.
@@ -58,7 +58,7 @@ pub fn Streaks.new(gaps: Gaps) -> Streaks<T> {
 //
 // Returns the records that it broke or tied, from the highest thresholds to the lowest.
 pub fn Streaks.add(edit self, reading: T?) -> List<News<T>> {
-  claim @gaps == old @gaps and identical(@history, old @history + [reading])
+  claim @gaps == old @gaps and identical(@history, old @history + [Arrival { reading }])
   claim news.descends(result)
 
   // There's news for exactly the thresholds whose records were broken or tied, and it's true.
@@ -89,7 +89,7 @@ pub fn Streaks.add(edit self, reading: T?) -> List<News<T>> {
 
 // Adds a reading as `add` does, but doesn't work out the news. Use it to load a history.
 pub fn Streaks.add_quietly(edit self, reading: T?) {
-  claim @gaps == old @gaps and identical(@history, old @history + [reading])
+  claim @gaps == old @gaps and identical(@history, old @history + [Arrival { reading }])
 
   if reading is some(value) and has_order(value) {
     @current.add(value, @arrivals, edit @ended)
@@ -99,7 +99,7 @@ pub fn Streaks.add_quietly(edit self, reading: T?) {
   }
 
   @arrivals += 1
-  @history = proof_only(@history + [reading])
+  @history = proof_only(@history + [Arrival { reading }])
 }
 
 // Returns the record for a threshold: the longest run of readings at or above it, which may still

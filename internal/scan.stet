@@ -6,17 +6,21 @@ import ./run { Run }
 // A Run, but with numbers that have no limit.
 pub spec data Stretch<T> { level: T, length: Int, first: Int, last: Int }
 
+// One entry in a history. It's a record because a proof's own lists could hold a text of any size,
+// and a record's fields stay within what the code can hold.
+pub data Arrival<T> { reading: T? }
+
 pub spec data Scan<T> {
   finished: Stretch<T>?,  // The first of the longest runs that have ended.
   going: Stretch<T>?,     // The run that hasn't ended.
 }
 
-pub spec fn scan<T: Ordered + Copy>(readings: [T?], gaps: Gaps, threshold: T) -> Scan<T> {
-  if readings.is_empty() { return Scan { finished: none, going: none } }
-  position = readings.size - 1
-  before = scan(readings[..position], gaps, threshold)
+pub spec fn scan<T: Ordered + Copy>(history: [Arrival<T>], gaps: Gaps, threshold: T) -> Scan<T> {
+  if history.is_empty() { return Scan { finished: none, going: none } }
+  position = history.size - 1
+  before = scan(history[..position], gaps, threshold)
   stopped = Scan { finished: before.record(), going: none }
-  if readings[position] is some(value) and value == value {
+  if history[position].reading is some(value) and value == value {
     if value >= threshold {
       Scan { ..before, going: grown(before.going, value, position) }
     } else {
