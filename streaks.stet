@@ -3,7 +3,7 @@
 
 pub module
 
-import ./internal/board { Board, first_at }
+import ./internal/board { Board, first_at, is_staircase }
 import ./internal/current { Current, hides_within }
 import ./internal/news
 import ./internal/order { has_order, higher }
@@ -64,7 +64,7 @@ pub fn Streaks.add(edit self, reading: T?) -> List<News<T>> {
   // There's news for exactly the thresholds whose records were broken or tied, and it's true.
   claim every threshold: T {
     (reading is some(value)
-        and has_order(value)
+        and value == value
         and news.makes_news((old self).scan(threshold), value, threshold))
       == any item in result { item.covers(threshold) }
   }
@@ -132,6 +132,7 @@ pub fn Streaks.highest_for(self, length: Int) -> Run<T>? {
 // Returns each run that holds the record for some threshold, from the lowest level to the highest.
 // Each holds it for the thresholds up to its own level that are above the level of the one before.
 pub fn Streaks.records(self) -> List<Run<T>> {
+  claim is_staircase(result)
   claim every threshold: T {
     identical(first_at(result, threshold), @scan(threshold).record())
   }
