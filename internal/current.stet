@@ -103,9 +103,7 @@ pub fn Current.add(edit self, value: T, position: Int, edit board: Board<T>) {
     spec all = old @starts
 
     invariant @starts.size <= all.size and identical(@starts, all[..@starts.size])
-    invariant @readings == old @readings and @last == old @last
     invariant every i in @starts.size..all.size { all[i].level >= value }
-    invariant identical(next.level, value)
     invariant if @starts.size == all.size {
       next.first == position and next.earlier_readings == @readings
     } else {

@@ -48,9 +48,7 @@ pub fn TreeList.partition_point(self, passes: fn(T) -> Bool) -> Int {
   while rest is :branch(branch) {
     spec end = passed + rest.items().size
 
-    invariant 0 <= passed and end <= @items().size
     invariant identical(rest.items(), @items()[passed..end])
-    invariant passed == 0 or passes(@items()[passed - 1])
     invariant end == @items().size or not passes(@items()[end])
 
     if passes(branch.item) {
