@@ -107,6 +107,16 @@ test "one reading can make different news at different thresholds" {
   ]
 }
 
+test "a band has its upper end and not its lower, and never has a NaN" {
+  band = News<F64> { outcome: :first, run: span(35.0, 1, 0, 0), above: 0.0, up_to: 35.0 }
+  expect band.covers(each(0.001, 30.0, 35.0))
+  expect not band.covers(each(-1.0, -0.0, 0.0, 35.001, F64.infinity(), 0.0 / 0.0))
+
+  endless = News<F64> { ..band, above: none }
+  expect endless.covers(each(-F64.infinity(), 0.0, 35.0))
+  expect not endless.covers(each(35.001, 0.0 / 0.0))
+}
+
 test "a run that cools down doesn't break its own record as if it were another's" {
   var heat = tracking<Int>(:break_runs, [35, 35])
   expect heat.add(30).map(item => item.outcome) == [Outcome<Int>.extended]

@@ -12,6 +12,9 @@ fn expect_agreement(readings: [Int?], gaps: Gaps, thresholds: [Int]) {
     quiet.add_quietly(reading)
     so_far = readings[..position + 1]
     expect tracker.arrivals == so_far.size
+
+    // This compares the ends of each band, so it doesn't rely on `covers` as the loop below does.
+    expect news == model.news(so_far, gaps)
     for threshold in thresholds {
       expect tracker.longest_at(threshold) == model.longest_at(so_far, gaps, threshold)
       expect tracker.current_at(threshold) == model.current_at(so_far, gaps, threshold)

@@ -1,5 +1,5 @@
 // A slow, plain version of the package, which looks through all the readings for each question.
-import streaks { Gaps, Outcome, Run }
+import streaks { Gaps, News, Outcome, Run }
 
 // With so few levels, generated readings often tie.
 pub type Level = Int where 0 <= it <= 4
@@ -42,9 +42,7 @@ pub fn highest_for(readings: [Int?], gaps: Gaps, length: Int) -> Run<Int>? {
 }
 
 pub fn records(readings: [Int?], gaps: Gaps) -> List<Run<Int>> {
-  var levels = readings.filter_map(reading => reading).sorted()
-  levels.dedup()
-  var found = levels.filter_map(level => longest_at(readings, gaps, level))
+  var found = distinct_levels(readings).filter_map(level => longest_at(readings, gaps, level))
   found.dedup()
   found
 }
@@ -57,4 +55,32 @@ pub fn outcome_at(readings: [Int?], gaps: Gaps, threshold: Int) -> Outcome<Int>?
   if run.length < record.length { return none }
   if run.length == record.length { return :tied(record) }
   if run.first == record.first { :extended } else { :broke(record) }
+}
+
+// The last reading's news. A threshold between two readings acts as the higher of them does, so
+// each distinct reading tops one band, which joins the band above it if they say the same.
+pub fn news(readings: [Int?], gaps: Gaps) -> List<News<Int>> {
+  levels = distinct_levels(readings)
+  var bands = List<News<Int>>()
+  for at, up_to in reverse levels {
+    outcome = outcome_at(readings, gaps, up_to) else continue
+    run = current_at(readings, gaps, up_to) else panic("only a run that's going makes news")
+    above = copy levels.get(at - 1)
+    if edit bands.last() is some(band)
+        and band.above == up_to
+        and band.outcome == outcome
+        and band.run == run {
+      band.above = above
+    } else {
+      bands.push(News { outcome, run, above, up_to })
+    }
+  }
+
+  bands
+}
+
+fn distinct_levels(readings: [Int?]) -> List<Int> {
+  var levels = readings.filter_map(reading => reading).sorted()
+  levels.dedup()
+  levels
 }
