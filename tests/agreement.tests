@@ -2,12 +2,25 @@
 import random
 import streaks { Gaps, Streaks }
 
-import ./model { Level }
+import ./model
+
+// With so few levels, generated readings often tie.
+type Level = Int where 0 <= it <= 4
 
 // The thresholds should have each reading, and one below and one above them all.
-fn expect_agreement(readings: [Int?], gaps: Gaps, thresholds: [Int]) {
-  var tracker = Streaks<Int>.new(gaps), quiet = Streaks<Int>.new(gaps)
-  for position, reading in readings {
+fn expect_agreement<T: Ordered + Copy + Owned>(readings: [T?], gaps: Gaps, thresholds: [T]) {
+  expect_treated_as(readings, readings, gaps, thresholds)
+}
+
+// The package is given one series, and has to answer as the model does for another.
+fn expect_treated_as<T: Ordered + Copy + Owned>(
+  given: [T?],
+  readings: [T?],
+  gaps: Gaps,
+  thresholds: [T],
+) {
+  var tracker = Streaks<T>.new(gaps), quiet = Streaks<T>.new(gaps)
+  for position, reading in given {
     news = tracker.add(reading)
     quiet.add_quietly(reading)
     so_far = readings[..position + 1]
@@ -69,4 +82,84 @@ test "random walks with a few gaps" {
   }
 
   expect_agreement(readings, gaps, numbers_from(-1, 31))
+}
+
+// A type's awkward values.
+data Palette<T> {
+  levels: List<T>,
+  nans: List<T> = [],  // These count as missing, and are also tried as thresholds.
+  other_thresholds: List<T>,
+}
+
+// The model takes cubic time or more, so a series is short.
+type Picks = List<Size> where it.size <= 64
+
+// Each pick chooses a level, a NaN or a missing reading.
+fn Palette.expect_agreement<T: Ordered + Copy + Owned>(self, picks: [Size], gaps: Gaps) {
+  values = @levels + @nans
+  places = picks.map(pick => pick % (values.size + 1))
+  given = places.map(place => copy values.get(place))
+  readings = places.map(place => copy @levels.get(place))
+  expect_treated_as(given, readings, gaps, values + @other_thresholds)
+}
+
+const nan = 0.0 / 0.0
+
+test "generated series of floats, with NaNs, both zeros and the infinities" (
+  picks: Picks,
+  gaps: Gaps,
+) {
+  infinity = F64.infinity()
+  floats = Palette<F64> {
+    levels: [0.0, -0.0, F64.from_bits(1), -1.5, F64.max_value(), infinity, -infinity],
+    nans: [nan, -nan],
+    other_thresholds: [-F64.max_value(), -F64.from_bits(1), 1.0],
+  }
+
+  floats.expect_agreement(picks, gaps)
+}
+
+test "every series of five floats that are a zero, an infinity or a NaN" {
+  set_time_limit(120s)
+  floats = Palette<F64> {
+    levels: [0.0, -0.0, F64.infinity(), -F64.infinity()],
+    nans: [nan],
+    other_thresholds: [-1.0, 1.0],
+  }
+
+  gaps = each(Gaps.all)
+  for code in 0..5.pow(5) {
+    floats.expect_agreement(List.filled_by(5, place => Size(code / 5.pow(place) % 5)), gaps)
+  }
+}
+
+test "generated series of text, with prefixes, capitals and accents" (picks: Picks, gaps: Gaps) {
+  words = Palette<Text> {
+    levels: ["", "a", "ab", "Z", "é", "a".repeat(40)],
+    other_thresholds: ["A", "aa", "z", "😀"],
+  }
+
+  words.expect_agreement(picks, gaps)
+}
+
+// It owns memory, and a NaN inside it leaves it with no order against some values but not others.
+data Result { league: Text, margin: F64 }
+Result is Ordered
+
+fn result(league: Str, margin: F64) -> Result { Result { league, margin } }
+
+test "generated series of a user's own type" (picks: Picks, gaps: Gaps) {
+  results = Palette<Result> {
+    levels: [
+      result("a", 9.0),
+      result("b", -0.0),
+      result("b", 0.0),
+      result("b", 1.0),
+      result("c", -9.0),
+    ],
+    nans: [result("b", nan)],
+    other_thresholds: [result("", 0.0), result("a", nan), result("b", 0.5), result("d", 0.0)],
+  }
+
+  results.expect_agreement(picks, gaps)
 }

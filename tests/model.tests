@@ -1,12 +1,14 @@
 // A slow, plain version of the package, which looks through all the readings for each question.
+// It knows nothing of NaNs, so give it none in their place.
 import streaks { Gaps, News, Outcome, Run }
 
-// With so few levels, generated readings often tie.
-pub type Level = Int where 0 <= it <= 4
-
 // Every run at or above the threshold, oldest first, and whether the last one is still going.
-fn runs_at(readings: [Int?], gaps: Gaps, threshold: Int) -> (List<Run<Int>>, Bool) {
-  var stretches = List<List<(Int, Int)>>(), is_going = false
+fn runs_at<T: Ordered + Copy + Owned>(
+  readings: [T?],
+  gaps: Gaps,
+  threshold: T,
+) -> (List<Run<T>>, Bool) {
+  var stretches = List<List<(Int, T)>>(), is_going = false
   for position, reading in readings {
     if reading is some(value) and value >= threshold {
       if not is_going { stretches.push([]) }
@@ -27,28 +29,32 @@ fn runs_at(readings: [Int?], gaps: Gaps, threshold: Int) -> (List<Run<Int>>, Boo
   (runs, is_going)
 }
 
-pub fn longest_at(readings: [Int?], gaps: Gaps, threshold: Int) -> Run<Int>? {
+pub fn longest_at<T: Ordered + Copy + Owned>(readings: [T?], gaps: Gaps, threshold: T) -> Run<T>? {
   (runs, _) = runs_at(readings, gaps, threshold)
   runs.first_where(run => runs.all(other => other.length <= run.length))
 }
 
-pub fn current_at(readings: [Int?], gaps: Gaps, threshold: Int) -> Run<Int>? {
+pub fn current_at<T: Ordered + Copy + Owned>(readings: [T?], gaps: Gaps, threshold: T) -> Run<T>? {
   (runs, is_going) = runs_at(readings, gaps, threshold)
   if is_going { runs.last() } else { none }
 }
 
-pub fn highest_for(readings: [Int?], gaps: Gaps, length: Int) -> Run<Int>? {
+pub fn highest_for<T: Ordered + Copy + Owned>(readings: [T?], gaps: Gaps, length: Int) -> Run<T>? {
   records(readings, gaps).last_where(run => run.length >= length)
 }
 
-pub fn records(readings: [Int?], gaps: Gaps) -> List<Run<Int>> {
+pub fn records<T: Ordered + Copy + Owned>(readings: [T?], gaps: Gaps) -> List<Run<T>> {
   var found = distinct_levels(readings).filter_map(level => longest_at(readings, gaps, level))
   found.dedup()
   found
 }
 
 // What the last reading did to the record for a threshold, going by the record before it arrived.
-pub fn outcome_at(readings: [Int?], gaps: Gaps, threshold: Int) -> Outcome<Int>? {
+pub fn outcome_at<T: Ordered + Copy + Owned>(
+  readings: [T?],
+  gaps: Gaps,
+  threshold: T,
+) -> Outcome<T>? {
   if readings[readings.size - 1] is none { return none }
   run = try current_at(readings, gaps, threshold)
   record = longest_at(readings[..readings.size - 1], gaps, threshold) else return :first
@@ -59,9 +65,9 @@ pub fn outcome_at(readings: [Int?], gaps: Gaps, threshold: Int) -> Outcome<Int>?
 
 // The last reading's news. A threshold between two readings acts as the higher of them does, so
 // each distinct reading tops one band, which joins the band above it if they say the same.
-pub fn news(readings: [Int?], gaps: Gaps) -> List<News<Int>> {
+pub fn news<T: Ordered + Copy + Owned>(readings: [T?], gaps: Gaps) -> List<News<T>> {
   levels = distinct_levels(readings)
-  var bands = List<News<Int>>()
+  var bands = List<News<T>>()
   for at, up_to in reverse levels {
     outcome = outcome_at(readings, gaps, up_to) else continue
     run = current_at(readings, gaps, up_to) else panic("only a run that's going makes news")
@@ -79,7 +85,7 @@ pub fn news(readings: [Int?], gaps: Gaps) -> List<News<Int>> {
   bands
 }
 
-fn distinct_levels(readings: [Int?]) -> List<Int> {
+fn distinct_levels<T: Ordered + Copy + Owned>(readings: [T?]) -> List<T> {
   var levels = readings.filter_map(reading => reading).sorted()
   levels.dedup()
   levels
