@@ -6,6 +6,12 @@ pub type TreeList<T: Copy + Owned> = empty | branch(Branch<T>)
 
 pub type Branch<T: Copy + Owned> { size: Size, left: TreeList<T>, item: T, right: TreeList<T> }
   claim @size == @left.items().size + 1 + @right.items().size
+  claim are_balanced(@left.items().size, @right.items().size)
+
+// Whether neither side has more than three times the other's weight, which is its size plus one.
+spec fn are_balanced(left_size: Int, right_size: Int) -> Bool {
+  left_size + 1 <= 3 * (right_size + 1) and right_size + 1 <= 3 * (left_size + 1)
+}
 
 pub spec fn TreeList.items(self) -> [T] {
   :branch(branch) = self else return []
@@ -113,7 +119,7 @@ fn without<T: Copy + Owned>(take tree: TreeList<T>, index: Int) -> TreeList<T> {
   proved require 0 <= index < before.size
   claim identical(result.items(), before[..index] + before[index + 1..])
 
-  :branch(Branch { left, item, right, .. }) = take tree else panic("the index is in the list")
+  Branch { left, item, right, .. } = top_of(tree)
   here = left.size()
   if index < here { return balanced(without(left, index), item, right) }
   if index > here {
@@ -131,35 +137,34 @@ fn balanced<T: Copy + Owned>(
   take item: T,
   take right: TreeList<T>,
 ) -> TreeList<T> {
+  spec left_size = (old left).items().size
+  spec right_size = (old right).items().size
+  proved require left_size + 1 <= 3 * (right_size + 2) and right_size + 1 <= 3 * (left_size + 2)
   claim identical(result.items(), (old left).items() + [old item] + (old right).items())
 
   if weight(right) > 3 * weight(left) {
-    is_double = right is :branch(heavy) and weight(heavy.left) >= 2 * weight(heavy.right)
-    rotated_left(joined(left, item, if is_double { rotated_right(right) } else { right }))
+    Branch { left: inner, item: pivot, right: outer, .. } = top_of(right)
+    if weight(inner) < 2 * weight(outer) { return joined(joined(left, item, inner), pivot, outer) }
+
+    Branch { left: before, item: middle, right: after, .. } = top_of(inner)
+    joined(joined(left, item, before), middle, joined(after, pivot, outer))
   } else if weight(left) > 3 * weight(right) {
-    is_double = left is :branch(heavy) and weight(heavy.right) >= 2 * weight(heavy.left)
-    rotated_right(joined(if is_double { rotated_left(left) } else { left }, item, right))
+    Branch { left: outer, item: pivot, right: inner, .. } = top_of(left)
+    if weight(inner) < 2 * weight(outer) { return joined(outer, pivot, joined(inner, item, right)) }
+
+    Branch { left: before, item: middle, right: after, .. } = top_of(inner)
+    joined(joined(outer, pivot, before), middle, joined(after, item, right))
   } else {
     joined(left, item, right)
   }
 }
 
-fn rotated_left<T: Copy + Owned>(take tree: TreeList<T>) -> TreeList<T> {
-  claim identical(result.items(), (old tree).items())
+fn top_of<T: Copy + Owned>(take tree: TreeList<T>) -> Branch<T> {
+  proved require not tree.items().is_empty()
+  claim identical(old tree, :branch(result))
 
-  :branch(Branch { left, item, right: :branch(rising), .. }) =
-    take tree else panic("the heavy side has an item")
-
-  joined(joined(left, item, rising.left), rising.item, rising.right)
-}
-
-fn rotated_right<T: Copy + Owned>(take tree: TreeList<T>) -> TreeList<T> {
-  claim identical(result.items(), (old tree).items())
-
-  :branch(Branch { left: :branch(rising), item, right, .. }) =
-    take tree else panic("the heavy side has an item")
-
-  joined(rising.left, rising.item, joined(rising.right, item, right))
+  :branch(branch) = take tree else panic("the tree has an item")
+  branch
 }
 
 fn joined<T: Copy + Owned>(
@@ -167,6 +172,7 @@ fn joined<T: Copy + Owned>(
   take item: T,
   take right: TreeList<T>,
 ) -> TreeList<T> {
+  proved require are_balanced(left.items().size, right.items().size)
   claim identical(result.items(), (old left).items() + [old item] + (old right).items())
 
   :branch(Branch { size: left.size() + right.size() + 1, left, item, right })
