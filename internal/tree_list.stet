@@ -2,6 +2,8 @@
 // inserted or removed in logarithmic time. std's SortedMap won't do for the board, since a float
 // isn't a key.
 
+must not panic
+
 pub type TreeList<T: Copy + Owned> = empty | branch(Branch<T>)
 
 pub type Branch<T: Copy + Owned> { size: Size, left: TreeList<T>, item: T, right: TreeList<T> }
@@ -11,6 +13,23 @@ pub type Branch<T: Copy + Owned> { size: Size, left: TreeList<T>, item: T, right
 // Whether neither side has more than three times the other's weight, which is its size plus one.
 spec fn are_balanced(left_size: Int, right_size: Int) -> Bool {
   left_size + 1 <= 3 * (right_size + 1) and right_size + 1 <= 3 * (left_size + 1)
+}
+
+// Each recursion counts down the levels that it may still go, which shows that it fits the stack.
+const max_levels = 135
+
+type Levels = Int where 0 <= it <= max_levels
+
+// A tree of up to this many items has no more than this many levels, since each side of a branch
+// has at most three quarters of its weight.
+spec fn room_in(levels: Int) -> Int {
+  if levels <= 0 { 0 } else { (4 * room_in(levels - 1) + 7) / 3 - 1 }
+}
+
+proof fn every_tree_fits<T: Copy + Owned>(tree: TreeList<T>) {
+  claim tree.items().size <= room_in(max_levels)
+
+  unfold room_in(max_levels) 136
 }
 
 pub spec fn TreeList.items(self) -> [T] {
@@ -72,7 +91,8 @@ pub fn TreeList.list(self) -> List<T> {
   claim identical(result, @items())
 
   var items = List<T>()
-  @append_to(edit items)
+  proof every_tree_fits(self)
+  @append_to(edit items, max_levels)
   items
 }
 
@@ -85,49 +105,63 @@ pub fn TreeList.replace_range(edit self, start: Int, end: Int, take item: T) {
   for at in start..end {
     invariant identical(tree.items(), (old self).items()[..start] + (old self).items()[at..])
 
-    tree = without(tree, start)
+    proof every_tree_fits(tree)
+    tree = without(tree, start, max_levels)
   }
 
-  self = with_item(tree, start, item)
+  proof every_tree_fits(tree)
+  self = with_item(tree, start, item, max_levels)
 }
 
-fn TreeList.append_to(self, edit items: List<T>) {
+fn TreeList.append_to(self, edit items: List<T>, levels: Levels) {
+  proved require @items().size <= room_in(levels)
+  decreases levels
   claim identical(items, old items + @items())
 
   :branch(branch) = self else return
-  branch.left.append_to(edit items)
+  branch.left.append_to(edit items, levels - 1)
   items.push(branch.item)
-  branch.right.append_to(edit items)
+  branch.right.append_to(edit items, levels - 1)
 }
 
-fn with_item<T: Copy + Owned>(take tree: TreeList<T>, index: Int, take added: T) -> TreeList<T> {
+fn with_item<T: Copy + Owned>(
+  take tree: TreeList<T>,
+  index: Int,
+  take added: T,
+  levels: Levels,
+) -> TreeList<T> {
   spec before = (old tree).items()
-  proved require 0 <= index <= before.size
+  proved require 0 <= index <= before.size and before.size <= room_in(levels)
+  decreases levels
   claim identical(result.items(), before[..index] + [old added] + before[index..])
 
   :branch(Branch { left, item, right, .. }) = take tree else return joined(:empty, added, :empty)
   here = left.size()
   if index <= here {
-    balanced(with_item(left, index, added), item, right)
+    balanced(with_item(left, index, added, levels - 1), item, right)
   } else {
-    balanced(left, item, with_item(right, index - here - 1, added))
+    balanced(left, item, with_item(right, index - here - 1, added, levels - 1))
   }
 }
 
-fn without<T: Copy + Owned>(take tree: TreeList<T>, index: Int) -> TreeList<T> {
+fn without<T: Copy + Owned>(take tree: TreeList<T>, index: Int, levels: Levels) -> TreeList<T> {
   spec before = (old tree).items()
-  proved require 0 <= index < before.size
+  proved require 0 <= index < before.size and before.size <= room_in(levels)
+  decreases levels
   claim identical(result.items(), before[..index] + before[index + 1..])
 
   Branch { left, item, right, .. } = top_of(tree)
   here = left.size()
-  if index < here { return balanced(without(left, index), item, right) }
+  if index < here {
+    return balanced(without(left, index, levels - 1), item, right)
+  }
+
   if index > here {
-    return balanced(left, item, without(right, index - here - 1))
+    return balanced(left, item, without(right, index - here - 1, levels - 1))
   }
 
   next = copy (right.get(0) else return left)
-  balanced(left, next, without(right, 0))
+  balanced(left, next, without(right, 0, levels - 1))
 }
 
 // Joins two sides that were in balance before one of them gained or lost an item. The ratios 3 and
@@ -163,7 +197,7 @@ fn top_of<T: Copy + Owned>(take tree: TreeList<T>) -> Branch<T> {
   proved require not tree.items().is_empty()
   claim identical(old tree, :branch(result))
 
-  :branch(branch) = take tree else panic("the tree has an item")
+  :branch(branch) = take tree else never
   branch
 }
 
@@ -175,7 +209,9 @@ fn joined<T: Copy + Owned>(
   proved require are_balanced(left.items().size, right.items().size)
   claim identical(result.items(), (old left).items() + [old item] + (old right).items())
 
-  :branch(Branch { size: left.size() + right.size() + 1, left, item, right })
+  // No memory holds 2^56 branches, so this stops as a full List does.
+  size = Size.of(left.size() + right.size() + 1) else out_of_memory()
+  :branch(Branch { size, left, item, right })
 }
 
 fn weight<T: Copy + Owned>(tree: TreeList<T>) -> Int { tree.size() + 1 }
