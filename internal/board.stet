@@ -22,6 +22,8 @@ pub spec fn first_at<T: Ordered + Copy>(runs: [Run<T>], threshold: T) -> Stretch
 
 pub spec fn Board.at(self, threshold: T) -> Stretch<T>? { first_at(@records.items(), threshold) }
 
+pub spec fn Board.levels(self) -> [T] { @records.items().map(record => record.level) }
+
 pub fn Board.new() -> Board<T> {
   claim every threshold: T { result.at(threshold) is none }
 
@@ -40,12 +42,15 @@ pub fn Board.highest_level(self, length: Int) -> T? {
     reaches(result, threshold) == (length_of(@at(threshold)) >= max(length, 1))
   }
 
+  claim if result is some(level) { @levels().has(level) }
+
   @records.get(@count_lasting(length) - 1)?.level
 }
 
 // The level of the highest record that's below a threshold.
 pub fn Board.level_below(self, threshold: T) -> T? {
   claim not reaches(result, threshold)
+  claim if result is some(level) { @levels().has(level) }
   claim every lower: T {
     if lower <= threshold and not reaches(result, lower) { identical(@at(lower), @at(threshold)) }
   }

@@ -41,6 +41,8 @@ pub spec fn Current.at(self, threshold: T) -> Stretch<T>? {
   stretch_from(@starts[index], @readings, @last)
 }
 
+pub spec fn Current.levels(self) -> [T] { @starts.map(start => start.level) }
+
 // Whether a board differs at most by a part of the run that's going. That part ended for a higher
 // threshold, and for this one it's beaten already.
 pub spec fn hides_within<T: Copy>(now: Stretch<T>?, before: Stretch<T>?, limit: Int) -> Bool {
@@ -65,6 +67,8 @@ pub fn Current.highest_level(self, length: Int) -> T? {
     reaches(result, threshold) == (length_of(@at(threshold)) >= max(length, 1))
   }
 
+  claim if result is some(level) { @levels().has(level) }
+
   count = @starts.partition_point(start => @readings - start.earlier_readings >= length)
   @starts.get(count - 1)?.level
 }
@@ -72,6 +76,7 @@ pub fn Current.highest_level(self, length: Int) -> T? {
 // The level of the highest run that's below a threshold.
 pub fn Current.level_below(self, threshold: T) -> T? {
   claim not reaches(result, threshold)
+  claim if result is some(level) { @levels().has(level) }
   claim every lower: T {
     if lower <= threshold and not reaches(result, lower) { identical(@at(lower), @at(threshold)) }
   }

@@ -63,6 +63,20 @@ spec fn view<T: Ordered + Copy + Owned>(
   Scan { finished: ended.at(threshold), going: current.at(threshold) }
 }
 
+// The ceiling in `report` only ever falls to a level that's kept, so it has this many steps left.
+spec fn steps_left<T: Ordered>(levels: [T], ceiling: T?) -> Int {
+  top = ceiling else return 0
+  1 + levels.count(level => level < top)
+}
+
+proof fn falling_takes_a_step<T: Ordered>(levels: [T], top: T) {
+  claim every next: T {
+    if next < top and levels.has(next) {
+      steps_left(levels, some(next)) < steps_left(levels, some(top))
+    }
+  }
+}
+
 // The news that a value would make if it arrived now, from the highest band to the lowest.
 pub fn report<T: Ordered + Copy + Owned>(
   value: T,
@@ -87,6 +101,9 @@ pub fn report<T: Ordered + Copy + Owned>(
 
   var news = List<News<T>>(), ceiling: T? = value
   while ceiling is some(up_to) {
+    spec levels = current.levels() + ended.levels()
+
+    decreases steps_left(levels, ceiling)
     invariant ceiling is none or ceiling is some(top) and top <= value
     invariant descends(news)
     invariant every item in news { item.up_to <= value }
@@ -110,6 +127,7 @@ pub fn report<T: Ordered + Copy + Owned>(
       }
     }
 
+    proof falling_takes_a_step(levels, up_to)
     run = continued(current.run_at(up_to), value, position)
     holder = ended.longest_at(up_to)
     if holder is some(record) and record.length > run.length {
