@@ -60,7 +60,9 @@ pub fn Board.level_below(self, threshold: T) -> T? {
 
 // Gives the run each record that it breaks, and drops the runs that are left with none. Runs have
 // to be offered in the order that they ended, since a tie goes to the one that's already here.
-pub fn Board.offer(edit self, run: Run<T>) {
+//
+// If this were `pub`, each user's release would have to prove its `proved require` for their type.
+internal fn Board.offer(edit self, run: Run<T>) {
   proved require run.length > 0 and run.level == run.level
   claim every threshold: T {
     before = (old self).at(threshold)

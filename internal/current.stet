@@ -86,7 +86,7 @@ pub fn Current.level_below(self, threshold: T) -> T? {
 
 // Continues the runs at or below the value, and ends the others, which are offered to the board.
 pub fn Current.add(edit self, value: T, position: Int, edit board: Board<T>) {
-  proved require value == value
+  require value == value
   claim every threshold: T {
     if value >= threshold {
       identical(@at(threshold), some(grown((old self).at(threshold), value, position)))

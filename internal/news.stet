@@ -84,7 +84,7 @@ pub fn report<T: Ordered + Copy + Owned>(
   current: Current<T>,
   ended: Board<T>,
 ) -> List<News<T>> {
-  proved require value == value
+  require value == value
   claim descends(result)
   claim every threshold: T {
     makes_news(view(current, ended, threshold), value, threshold)

@@ -2,8 +2,6 @@
 // inserted or removed in logarithmic time. std's SortedMap won't do for the board, since a float
 // isn't a key.
 
-must not panic
-
 pub type TreeList<T: Copy + Owned> = empty | branch(Branch<T>)
 
 pub type Branch<T: Copy + Owned> { size: Size, left: TreeList<T>, item: T, right: TreeList<T> }

@@ -1,0 +1,51 @@
+#!/bin/sh
+# Adds the package to a new program, and releases that with readings of many types. A release has to
+# prove any claim that it depends on again for the user's type, and for a list or a wide record the
+# prover may not manage it. So this fails if a change makes users depend on the claims.
+set -e
+package=$PWD
+project=$(mktemp -d)
+trap 'rm -rf "$project"' EXIT
+cd "$project"
+stet new . tool empty > /dev/null
+rm -f src/*.tests
+stet add "$package" sport/streaks
+
+cat > src/main.stet <<'END'
+must only panic explicitly
+
+import sport/streaks { Streaks }
+
+data Season { scores: List<F64>, league: Text, wins: Int }
+Season is Ordered
+
+fn track<T: Ordered + Copy + Owned>(low: T, high: T) {
+  var tracker = Streaks<T>.new(:break_runs)
+  for reading in [copy high, copy low] { tracker.add_quietly(reading) }
+  tracker.add_quietly(none)
+  news = tracker.add(high)
+  longest = tracker.longest_at(low)?.length else 0
+  going = tracker.current_at(high)?.first else 0
+  is_best_low = tracker.highest_for(2)?.level == low
+  Console.print("{news.size} {longest} {going} {is_best_low} {tracker.records().size}")
+}
+
+fn main() {
+  track<Int>(1, 2)
+  track<F32>(-0.0, 0.5)
+  track<Text>("a", "b")
+  track<Duration>(1s, 1m)
+  track<(F64, Text)>((1.0, "b"), (2.0, "a"))
+  track<List<Int>>([1, 9], [2])
+  track<List<F64>>([], [0.0])
+
+  season = Season { scores: [1.5], league: "north", wins: 3 }
+  track<Season>(season, Season { ..season, wins: 4 })
+  track<List<Season>>([season], [season, season])
+}
+END
+
+stet release
+out/main > answers
+cat answers
+test "$(grep -cx '1 2 3 true 2' answers)" = 9
