@@ -1,4 +1,7 @@
 // This file is only here for its proofs, and the package's users can't import it.
+
+must terminate
+
 import ./internal/scan { Arrival, length_of, scan }
 import ./streaks { Gaps, News, Run, Streaks, Stretch }
 

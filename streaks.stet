@@ -3,8 +3,6 @@
 
 pub module
 
-must terminate
-
 import ./internal/board { Board, first_at, is_staircase }
 import ./internal/current { Current, hides_within }
 import ./internal/news

@@ -30,6 +30,8 @@ pub fn Board.new() -> Board<T> {
   Board { records: :empty }
 }
 
+pub fn Board.size(self) -> Size { @records.size() }
+
 pub fn Board.longest_at(self, threshold: T) -> Run<T>? {
   claim identical(stretch(result), @at(threshold))
 

@@ -5,14 +5,14 @@ import ./scan { Stretch, grown, length_of, longer, reaches, stretch }
 
 // Where a run began. Its length and its end aren't stored, so a reading lengthens every run that it
 // continues without visiting any of them.
-type Start<T> { level: T, first: Int, earlier_readings: Int }
+type Start<T> { level: T, first: Int, earlier_readings: Size }
 
 // The runs all end at the latest reading, so they nest. Each is at a higher level than the one
 // before it, and is shorter. The run for a threshold is the first one that's at or above it.
 pub type Current<T: Ordered + Copy + Owned> {
   starts: List<Start<T>>,
-  readings: Int,  // How many have ever been added.
-  last: Int,      // The position of the latest one.
+  readings: Size,  // How many have ever been added.
+  last: Int,       // The position of the latest one.
 }
   claim are_nested(@starts, @readings)
 
@@ -55,8 +55,13 @@ pub fn Current.new() -> Current<T> {
   Current { starts: [], readings: 0, last: -1 }
 }
 
+pub fn Current.size(self) -> Size { @starts.size }
+
 pub fn Current.run_at(self, threshold: T) -> Run<T>? {
   claim identical(stretch(result), @at(threshold))
+
+  // A caller can count one reading more or fewer without overflow.
+  claim if result is some(run) { Int.min_value() < run.length < Int.max_value() }
 
   @run_from(try @starts.get(@count_below(threshold)))
 }

@@ -100,10 +100,11 @@ pub fn report<T: Ordered + Copy + Owned>(
   }
 
   var news = List<News<T>>(), ceiling: T? = value
-  while ceiling is some(up_to) {
+  passes = current.size() + ended.size() + 1
+  for pass in 0..passes {
     spec levels = current.levels() + ended.levels()
 
-    decreases steps_left(levels, ceiling)
+    invariant steps_left(levels, ceiling) <= passes - pass
     invariant ceiling is none or ceiling is some(top) and top <= value
     invariant descends(news)
     invariant every item in news { item.up_to <= value }
@@ -127,6 +128,7 @@ pub fn report<T: Ordered + Copy + Owned>(
       }
     }
 
+    up_to = ceiling else break
     proof falling_takes_a_step(levels, up_to)
     run = continued(current.run_at(up_to), value, position)
     holder = ended.longest_at(up_to)
@@ -153,14 +155,14 @@ pub fn report<T: Ordered + Copy + Owned>(
 }
 
 // The run with one more reading, or a new one if none was going.
-fn continued<T: Ordered + Copy + Owned>(going: Run<T>?, value: T, position: Int) -> Run<T> {
+inline fn continued<T: Ordered + Copy + Owned>(going: Run<T>?, value: T, position: Int) -> Run<T> {
   run = going else return Run { level: value, length: 1, first: position, last: position }
   level = if run.level < value { run.level } else { value }
   Run { level, length: run.length + 1, first: run.first, last: position }
 }
 
 // How a run that has just grown compares with the best that has ended, which is no longer than it.
-fn outcome_of<T: Copy + Owned>(run: Run<T>, holder: Run<T>?) -> Outcome<T> {
+inline fn outcome_of<T: Copy + Owned>(run: Run<T>, holder: Run<T>?) -> Outcome<T> {
   match holder {
     some(record) if record.length == run.length => :tied(record)
     some(record) if record.length == run.length - 1 => :broke(record)

@@ -18,6 +18,12 @@ const max_levels = 135
 
 type Levels = Int where 0 <= it <= max_levels
 
+fn below(levels: Levels) -> Levels {
+  proved require levels > 0
+
+  levels - 1
+}
+
 // A tree of up to this many items has no more than this many levels, since each side of a branch
 // has at most three quarters of its weight.
 spec fn room_in(levels: Int) -> Int {
@@ -44,16 +50,16 @@ pub fn TreeList.size(self) -> Size {
 pub fn TreeList.get(self, index: Int) -> read T? {
   claim identical(result, @items().get(index))
 
-  var rest: read TreeList<T> = self, skipped = 0
+  var rest: read TreeList<T> = self, at = index
   while rest is :branch(branch) {
-    invariant identical(@items().get(index), rest.items().get(index - skipped))
+    invariant identical(@items().get(index), rest.items().get(at))
 
-    here = skipped + branch.left.size()
-    if index == here { return branch.item }
-    if index < here {
+    here = branch.left.size()
+    if at == here { return branch.item }
+    if at < here {
       rest = branch.left
     } else {
-      skipped = here + 1
+      at -= here + 1
       rest = branch.right
     }
   }
@@ -117,9 +123,9 @@ fn TreeList.append_to(self, edit items: List<T>, levels: Levels) {
   claim identical(items, old items + @items())
 
   :branch(branch) = self else return
-  branch.left.append_to(edit items, levels - 1)
+  branch.left.append_to(edit items, below(levels))
   items.push(branch.item)
-  branch.right.append_to(edit items, levels - 1)
+  branch.right.append_to(edit items, below(levels))
 }
 
 fn with_item<T: Copy + Owned>(
@@ -136,9 +142,9 @@ fn with_item<T: Copy + Owned>(
   :branch(Branch { left, item, right, .. }) = take tree else return joined(:empty, added, :empty)
   here = left.size()
   if index <= here {
-    balanced(with_item(left, index, added, levels - 1), item, right)
+    balanced(with_item(left, index, added, below(levels)), item, right)
   } else {
-    balanced(left, item, with_item(right, index - here - 1, added, levels - 1))
+    balanced(left, item, with_item(right, index - here - 1, added, below(levels)))
   }
 }
 
@@ -151,15 +157,15 @@ fn without<T: Copy + Owned>(take tree: TreeList<T>, index: Int, levels: Levels) 
   Branch { left, item, right, .. } = top_of(tree)
   here = left.size()
   if index < here {
-    return balanced(without(left, index, levels - 1), item, right)
+    return balanced(without(left, index, below(levels)), item, right)
   }
 
   if index > here {
-    return balanced(left, item, without(right, index - here - 1, levels - 1))
+    return balanced(left, item, without(right, index - here - 1, below(levels)))
   }
 
   next = copy (right.get(0) else return left)
-  balanced(left, next, without(right, 0, levels - 1))
+  balanced(left, next, without(right, 0, below(levels)))
 }
 
 // Joins two sides that were in balance before one of them gained or lost an item. The ratios 3 and
