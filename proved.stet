@@ -83,25 +83,46 @@ pub proof fn nothing_is_longer(
   }
 }
 
-// A generic function is only proved for the types that it's called with.
+// Past this, a count could overflow.
+const max_arrivals = 1 << 56
+
+// No call panics, whatever the tracker has been given so far. The only recursions are the tree's,
+// and internal/proved.stet shows that they fit on the stack.
 fn use_everything<T: Ordered + Copy + Owned>(
-  gaps: Gaps,
-  readings: [T?],
+  edit tracker: Streaks<T>,
+  reading: T?,
   threshold: T,
   length: Int,
 ) {
-  var tracker = Streaks<T>.new(gaps)
-  for reading in readings { _ = tracker.add(reading) }
+  proved require tracker.arrivals < max_arrivals
+  claim never panics except ["deep recursion"]
+
+  _ = Streaks<T>.new(tracker.gaps)
   _ = tracker.longest_at(threshold)
   _ = tracker.current_at(threshold)
   _ = tracker.highest_for(length)
   _ = tracker.records()
+
+  var quiet = copy tracker
+  quiet.add_quietly(reading)
+  for news in tracker.add(reading) { _ = news.covers(threshold) }
 }
 
-pub fn use_with_text(gaps: Gaps, readings: [Text?], threshold: Text, length: Int) {
-  use_everything<Text>(gaps, readings, threshold, length)
+// A generic function is only proved for the types that it's called with.
+pub fn use_with_ints(edit tracker: Streaks<Int>, reading: Int?, threshold: Int, length: Int) {
+  if tracker.arrivals < max_arrivals {
+    use_everything<Int>(edit tracker, reading, threshold, length)
+  }
 }
 
-pub fn use_with_floats(gaps: Gaps, readings: [F64?], threshold: F64, length: Int) {
-  use_everything(gaps, readings, threshold, length)
+pub fn use_with_floats(edit tracker: Streaks<F64>, reading: F64?, threshold: F64, length: Int) {
+  if tracker.arrivals < max_arrivals {
+    use_everything<F64>(edit tracker, reading, threshold, length)
+  }
+}
+
+pub fn use_with_text(edit tracker: Streaks<Text>, reading: Text?, threshold: Text, length: Int) {
+  if tracker.arrivals < max_arrivals {
+    use_everything<Text>(edit tracker, reading, threshold, length)
+  }
 }

@@ -38,6 +38,7 @@ pub type Streaks<T: Ordered + Copy + Owned> {
   history: ProofOnly<List<Arrival<T>>>,  // Only the claims have this, and it isn't stored.
 }
   claim @arrivals == @history.size
+  claim @current.size() + @ended.size() <= @current.readings <= @arrivals
   // For every threshold, the two parts hold all that a full scan would know.
   claim every threshold: T {
     found = scan(@history, @gaps, threshold)

@@ -25,6 +25,7 @@ pub spec fn Board.at(self, threshold: T) -> Stretch<T>? { first_at(@records.item
 pub spec fn Board.levels(self) -> [T] { @records.items().map(record => record.level) }
 
 pub fn Board.new() -> Board<T> {
+  claim result.size() == 0
   claim every threshold: T { result.at(threshold) is none }
 
   Board { records: :empty }
@@ -66,6 +67,7 @@ pub fn Board.level_below(self, threshold: T) -> T? {
 // If this were `pub`, each user's release would have to prove its `proved require` for their type.
 internal fn Board.offer(edit self, run: Run<T>) {
   proved require run.length > 0 and run.level == run.level
+  claim @size() <= (old self).size() + 1
   claim every threshold: T {
     before = (old self).at(threshold)
     identical(

@@ -11,8 +11,8 @@ type Start<T> { level: T, first: Int, earlier_readings: Size }
 // before it, and is shorter. The run for a threshold is the first one that's at or above it.
 pub type Current<T: Ordered + Copy + Owned> {
   starts: List<Start<T>>,
-  readings: Size,  // How many have ever been added.
-  last: Int,       // The position of the latest one.
+  pub readonly readings: Size,  // How many have ever been added.
+  last: Int,                    // The position of the latest one.
 }
   claim are_nested(@starts, @readings)
 
@@ -50,6 +50,7 @@ pub spec fn hides_within<T: Copy>(now: Stretch<T>?, before: Stretch<T>?, limit: 
 }
 
 pub fn Current.new() -> Current<T> {
+  claim result.size() == 0 and result.readings == 0
   claim every threshold: T { result.at(threshold) is none }
 
   Current { starts: [], readings: 0, last: -1 }
@@ -92,6 +93,8 @@ pub fn Current.level_below(self, threshold: T) -> T? {
 // Continues the runs at or below the value, and ends the others, which are offered to the board.
 pub fn Current.add(edit self, value: T, position: Int, edit board: Board<T>) {
   require value == value
+  claim @readings == old @readings + 1
+  claim @size() + board.size() <= (old self).size() + (old board).size() + 1
   claim every threshold: T {
     if value >= threshold {
       identical(@at(threshold), some(grown((old self).at(threshold), value, position)))
@@ -112,6 +115,7 @@ pub fn Current.add(edit self, value: T, position: Int, edit board: Board<T>) {
   while @starts.last() is some(top) and top.level >= value {
     spec all = old @starts
 
+    invariant @starts.size + board.size() <= all.size + (old board).size()
     invariant @starts.size <= all.size and identical(@starts, all[..@starts.size])
     invariant every i in @starts.size..all.size { all[i].level >= value }
     invariant if @starts.size == all.size {
@@ -148,11 +152,13 @@ pub fn Current.add(edit self, value: T, position: Int, edit board: Board<T>) {
 
 // Offers every run to the board, as it stands now.
 pub fn Current.offer_all(self, edit board: Board<T>) {
+  claim board.size() <= (old board).size() + @size()
   claim every threshold: T {
     identical(board.at(threshold), longer((old board).at(threshold), @at(threshold)))
   }
 
   for at, start in reverse @starts {
+    invariant board.size() + at <= (old board).size() + @size()
     invariant every threshold: T {
       if at > 0 and @starts[at - 1].level >= threshold {
         hides_within(
@@ -170,6 +176,7 @@ pub fn Current.offer_all(self, edit board: Board<T>) {
 }
 
 pub fn Current.clear(edit self) {
+  claim @size() == 0 and @readings == old @readings
   claim every threshold: T { @at(threshold) is none }
 
   @starts.clear()

@@ -2,6 +2,9 @@
 // inserted or removed in logarithmic time. std's SortedMap won't do for the board, since a float
 // isn't a key.
 
+// The largest Size.
+pub const max_size = 1 << 56
+
 pub type TreeList<T: Copy + Owned> = empty | branch(Branch<T>)
 
 pub type Branch<T: Copy + Owned> { size: Size, left: TreeList<T>, item: T, right: TreeList<T> }
@@ -102,7 +105,7 @@ pub fn TreeList.list(self) -> List<T> {
 
 // Puts one item in place of those from `start` up to but not including `end`, which may be none.
 pub fn TreeList.replace_range(edit self, start: Int, end: Int, take item: T) {
-  require 0 <= start <= end <= @size()
+  require 0 <= start <= end <= @size() < max_size
   claim identical(@items(), (old self).items()[..start] + [old item] + (old self).items()[end..])
 
   var tree = replace(edit self, :empty)
@@ -135,7 +138,7 @@ fn with_item<T: Copy + Owned>(
   levels: Levels,
 ) -> TreeList<T> {
   spec before = (old tree).items()
-  proved require 0 <= index <= before.size and before.size <= room_in(levels)
+  proved require 0 <= index <= before.size < max_size and before.size <= room_in(levels)
   decreases levels
   claim identical(result.items(), before[..index] + [old added] + before[index..])
 
@@ -178,6 +181,7 @@ fn balanced<T: Copy + Owned>(
   spec left_size = (old left).items().size
   spec right_size = (old right).items().size
   proved require left_size + 1 <= 3 * (right_size + 2) and right_size + 1 <= 3 * (left_size + 2)
+  proved require left_size + right_size < max_size
   claim identical(result.items(), (old left).items() + [old item] + (old right).items())
 
   if weight(right) > 3 * weight(left) {
@@ -211,11 +215,10 @@ fn joined<T: Copy + Owned>(
   take right: TreeList<T>,
 ) -> TreeList<T> {
   proved require are_balanced(left.items().size, right.items().size)
+  proved require left.items().size + right.items().size < max_size
   claim identical(result.items(), (old left).items() + [old item] + (old right).items())
 
-  // No memory holds 2^56 branches, so this stops as a full List does.
-  size = Size.of(left.size() + right.size() + 1) else out_of_memory()
-  :branch(Branch { size, left, item, right })
+  :branch(Branch { size: left.size() + right.size() + 1, left, item, right })
 }
 
 fn weight<T: Copy + Owned>(tree: TreeList<T>) -> Int { tree.size() + 1 }
