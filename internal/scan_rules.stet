@@ -1,0 +1,81 @@
+// The package's claims compare it with a scan, and would share a mistake in that scan. So these
+// lemmas judge the scan by the readings alone.
+import ../streaks { Gaps }
+import ./scan { Arrival, Stretch, length_of, scan }
+
+spec fn is_missing<T: Ordered>(arrival: Arrival<T>) -> Bool {
+  not (arrival.reading is some(value) and value == value)
+}
+
+spec fn is_hit<T: Ordered>(arrival: Arrival<T>, threshold: T) -> Bool {
+  not is_missing(arrival) and arrival.reading is some(value) and value >= threshold
+}
+
+// Whether nothing in these readings would end a run.
+spec fn is_unbroken<T: Ordered>(history: [Arrival<T>], gaps: Gaps, threshold: T) -> Bool {
+  every arrival in history {
+    if is_missing(arrival) { gaps == :pause_runs } else { is_hit(arrival, threshold) }
+  }
+}
+
+spec fn count_present<T: Ordered>(history: [Arrival<T>]) -> Int {
+  history.count(arrival => not is_missing(arrival))
+}
+
+spec fn happened<T: Ordered>(run: Stretch<T>, history: [Arrival<T>], gaps: Gaps) -> Bool {
+  0 <= run.first <= run.last < history.size
+    and not is_missing(history[run.first])
+    and not is_missing(history[run.last])
+    and is_unbroken(history[run.first..run.last + 1], gaps, run.level)
+    and count_present(history[run.first..run.last + 1]) == run.length
+    and history[run.first..run.last + 1].any(
+      arrival => arrival.reading is some(value) and value == run.level
+    )
+}
+
+// No run is made up. Its level is its lowest reading, and its length counts no missing one.
+proof fn runs_really_happened<T: Ordered + Copy>(history: [Arrival<T>], gaps: Gaps, threshold: T) {
+  spec found = scan(history, gaps, threshold)
+  claim if found.record() is some(run) { run.level >= threshold and happened(run, history, gaps) }
+  claim if found.finished is some(run) { run.level >= threshold and happened(run, history, gaps) }
+  claim if found.going is some(run) {
+    run.level >= threshold
+      and happened(run, history, gaps)
+      and every at in run.last + 1..history.size { is_missing(history[at]) and gaps == :pause_runs }
+  }
+
+  if not history.is_empty() {
+    runs_really_happened(history[..history.size - 1], gaps, threshold)
+  }
+}
+
+// No run is overlooked: no unbroken stretch has more readings than the record.
+proof fn nothing_is_longer<T: Ordered + Copy>(
+  history: [Arrival<T>],
+  gaps: Gaps,
+  threshold: T,
+  start: Int,
+  end: Int,
+) {
+  require 0 <= start <= end <= history.size, is_unbroken(history[start..end], gaps, threshold)
+
+  spec found = scan(history, gaps, threshold)
+  claim count_present(history[start..end]) <= length_of(found.record())
+  claim if end == history.size { count_present(history[start..end]) <= length_of(found.going) }
+
+  if start < end {
+    nothing_is_longer(
+      history[..history.size - 1],
+      gaps,
+      threshold,
+      start,
+      min(end, history.size - 1),
+    )
+  }
+}
+
+// Uses every lemma, so that proved.stet can have them all proved for a type.
+pub proof fn use_every_lemma<T: Ordered + Copy>(history: [Arrival<T>], gaps: Gaps, threshold: T) {
+  runs_really_happened(history, gaps, threshold)
+  nothing_is_longer(history, gaps, threshold, 0, 0)
+}
