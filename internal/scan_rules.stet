@@ -74,8 +74,69 @@ proof fn nothing_is_longer<T: Ordered + Copy>(
   }
 }
 
+// A tie goes to the earliest: no stretch that's as long as the record was complete before it was.
+proof fn the_earliest_holds_the_record<T: Ordered + Copy>(
+  history: [Arrival<T>],
+  gaps: Gaps,
+  threshold: T,
+  start: Int,
+  end: Int,
+) {
+  require 0 <= start <= end <= history.size, is_unbroken(history[start..end], gaps, threshold)
+  claim if scan(history, gaps, threshold).record() is some(run)
+      and count_present(history[start..end]) >= run.length {
+    run.last < end
+  }
+
+  runs_really_happened(history, gaps, threshold)
+  if end < history.size {
+    nothing_is_longer(history[..history.size - 1], gaps, threshold, start, end)
+    the_earliest_holds_the_record(history[..history.size - 1], gaps, threshold, start, end)
+  }
+}
+
+// With :break_runs, the run that's going is all the readings since the last that was low or
+// missing.
+proof fn a_gap_breaks_the_run<T: Ordered + Copy>(history: [Arrival<T>], threshold: T) {
+  claim match scan(history, :break_runs, threshold).going {
+    some(run) => 0 <= run.first <= run.last
+      and run.last == history.size - 1
+      and run.length == history.size - run.first
+      and (run.first == 0 or not is_hit(history[run.first - 1], threshold))
+      and every at in run.first..history.size { is_hit(history[at], threshold) }
+    none => history.is_empty() or not is_hit(history[history.size - 1], threshold)
+  }
+
+  if not history.is_empty() { a_gap_breaks_the_run(history[..history.size - 1], threshold) }
+}
+
+// With :pause_runs, a reading is in the run that's going if it's high enough and none since was
+// low.
+proof fn a_gap_pauses_the_run<T: Ordered + Copy>(
+  history: [Arrival<T>],
+  threshold: T,
+  position: Int,
+) {
+  require 0 <= position < history.size, not is_missing(history[position])
+  claim (scan(history, :pause_runs, threshold).going is some(run)
+      and run.first <= position <= run.last)
+    == every at in position..history.size {
+      is_missing(history[at]) or is_hit(history[at], threshold)
+    }
+
+  runs_really_happened(history[..history.size - 1], :pause_runs, threshold)
+  if position < history.size - 1 {
+    a_gap_pauses_the_run(history[..history.size - 1], threshold, position)
+  }
+}
+
 // Uses every lemma, so that proved.stet can have them all proved for a type.
 pub proof fn use_every_lemma<T: Ordered + Copy>(history: [Arrival<T>], gaps: Gaps, threshold: T) {
   runs_really_happened(history, gaps, threshold)
   nothing_is_longer(history, gaps, threshold, 0, 0)
+  the_earliest_holds_the_record(history, gaps, threshold, 0, 0)
+  a_gap_breaks_the_run(history, threshold)
+  if history.first() is some(first) and not is_missing(first) {
+    a_gap_pauses_the_run(history, threshold, 0)
+  }
 }
