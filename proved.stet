@@ -2,19 +2,68 @@
 
 must terminate
 
+import ./internal/board { first_at, is_staircase }
+import ./internal/scan { stretch }
 import ./internal/scan_rules { use_every_lemma }
-import ./streaks { Gaps, News, Streaks }
+import ./streaks { News, Run, Streaks }
 
 // A missing reading makes no news, changes no record, and ends or keeps each run as the user chose.
-pub fn miss_a_reading(edit tracker: Streaks<Int>, threshold: Int) -> List<News<Int>> {
-  claim result.is_empty()
-  claim tracker.longest_at(threshold) == (old tracker).longest_at(threshold)
-  claim match tracker.gaps {
+// That's so for none and for a NaN, whichever call adds it.
+fn miss_a_reading<T: Ordered + Copy + Owned>(
+  edit tracker: Streaks<T>,
+  reading: T?,
+  is_quiet: Bool,
+  threshold: T,
+  length: Int,
+) -> List<News<T>> {
+  proved require if reading is some(value) { value != value }
+  claim result.is_empty() and tracker.arrivals == old tracker.arrivals + 1
+  claim identical(tracker.longest_at(threshold), (old tracker).longest_at(threshold))
+  claim identical(tracker.highest_for(length), (old tracker).highest_for(length))
+  claim identical(tracker.records(), (old tracker).records())
+  claim match old tracker.gaps {
     :break_runs => tracker.current_at(threshold) is none
-    :pause_runs => tracker.current_at(threshold) == (old tracker).current_at(threshold)
+    :pause_runs => identical(tracker.current_at(threshold), (old tracker).current_at(threshold))
   }
 
-  tracker.add(none)
+  before = tracker.records()
+  var news = List<News<T>>()
+  if is_quiet { tracker.add_quietly(reading) } else { news = tracker.add(reading) }
+  after = tracker.records()
+  prove every level: T {
+    identical(tracker.scan(level).record(), (old tracker).scan(level).record())
+  }
+
+  proof same_answers_same_records(before, after)
+  news
+}
+
+proof fn same_answers_same_records<T: Ordered + Copy>(a: [Run<T>], b: [Run<T>]) {
+  require is_staircase(a), is_staircase(b)
+  require every threshold: T { identical(first_at(a, threshold), first_at(b, threshold)) }
+  claim identical(a, b)
+
+  same_up_to(a, b, min(a.size, b.size))
+  prove if a.size > b.size { first_at(a, a[b.size].level) is not none }
+  prove if b.size > a.size { first_at(b, b[a.size].level) is not none }
+}
+
+proof fn same_up_to<T: Ordered + Copy>(a: [Run<T>], b: [Run<T>], count: Int) {
+  require is_staircase(a), is_staircase(b), 0 <= count <= min(a.size, b.size)
+  require every threshold: T { identical(first_at(a, threshold), first_at(b, threshold)) }
+  claim every at in 0..count { identical(a[at], b[at]) }
+
+  if count > 0 {
+    same_up_to(a, b, count - 1)
+    spec lower = if a[count - 1].level <= b[count - 1].level {
+      a[count - 1].level
+    } else {
+      b[count - 1].level
+    }
+
+    prove identical(first_at(a, lower), stretch(some(a[count - 1])))
+    prove identical(first_at(b, lower), stretch(some(b[count - 1])))
+  }
 }
 
 // Past this, a count could overflow.
@@ -46,20 +95,46 @@ fn use_everything<T: Ordered + Copy + Owned>(
 }
 
 // A generic function is only proved for the types that it's called with.
-pub fn use_with_ints(edit tracker: Streaks<Int>, reading: Int?, threshold: Int, length: Int) {
-  if tracker.arrivals < max_arrivals {
-    use_everything<Int>(edit tracker, reading, threshold, length)
+fn prove_for<T: Ordered + Copy + Owned>(
+  tracker: Streaks<T>,
+  reading: T?,
+  is_quiet: Bool,
+  threshold: T,
+  length: Int,
+) {
+  var used = copy tracker, missed = copy tracker
+  if tracker.arrivals < max_arrivals { use_everything(edit used, reading, threshold, length) }
+  if not (reading is some(value) and value == value) {
+    _ = miss_a_reading(edit missed, reading, is_quiet, threshold, length)
   }
 }
 
-pub fn use_with_floats(edit tracker: Streaks<F64>, reading: F64?, threshold: F64, length: Int) {
-  if tracker.arrivals < max_arrivals {
-    use_everything<F64>(edit tracker, reading, threshold, length)
-  }
+pub fn prove_for_ints(
+  tracker: Streaks<Int>,
+  reading: Int?,
+  is_quiet: Bool,
+  threshold: Int,
+  length: Int,
+) {
+  prove_for<Int>(tracker, reading, is_quiet, threshold, length)
 }
 
-pub fn use_with_text(edit tracker: Streaks<Text>, reading: Text?, threshold: Text, length: Int) {
-  if tracker.arrivals < max_arrivals {
-    use_everything<Text>(edit tracker, reading, threshold, length)
-  }
+pub fn prove_for_floats(
+  tracker: Streaks<F64>,
+  reading: F64?,
+  is_quiet: Bool,
+  threshold: F64,
+  length: Int,
+) {
+  prove_for<F64>(tracker, reading, is_quiet, threshold, length)
+}
+
+pub fn prove_for_text(
+  tracker: Streaks<Text>,
+  reading: Text?,
+  is_quiet: Bool,
+  threshold: Text,
+  length: Int,
+) {
+  prove_for<Text>(tracker, reading, is_quiet, threshold, length)
 }

@@ -126,3 +126,14 @@ test "a missing reading makes no news, even during a record run" {
   var heat = tracking<F64>(each(Gaps.all), [30.0, 30.0])
   expect heat.add(each(none, some(0.0 / 0.0))).is_empty()
 }
+
+test "a missing reading or a NaN changes no record, whichever call adds it" {
+  gaps = each(Gaps.all)
+  before = tracking<F64>(gaps, [31.0, 33.0, 25.0, 35.0, 35.0, 36.0])
+  missing = each(none, some(0.0 / 0.0))
+  var after = copy before
+  if each(true, false) { after.add_quietly(missing) } else { expect after.add(missing) == [] }
+
+  expect after.arrivals == 7 and after.records() == before.records()
+  expect after.current_at(30.0) == if gaps == :pause_runs { span(35.0, 3, 3, 5) } else { none }
+}
