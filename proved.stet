@@ -66,6 +66,57 @@ proof fn same_up_to<T: Ordered + Copy>(a: [Run<T>], b: [Run<T>], count: Int) {
   }
 }
 
+// What a band means, in the README's words, and without `covers`.
+spec fn is_in_band<T: Ordered>(threshold: T, news: News<T>) -> Bool {
+  threshold <= news.up_to and if news.above is some(floor) { threshold > floor }
+}
+
+// The news says what a user would see by asking for the record before and after the reading.
+fn hear_the_news<T: Ordered + Copy + Owned>(
+  edit tracker: Streaks<T>,
+  reading: T?,
+  threshold: T,
+) -> List<News<T>> {
+  spec position = old tracker.arrivals
+  spec before = (old tracker).longest_at(threshold)
+  claim every news in result { news.covers(threshold) == is_in_band(threshold, news) }
+
+  // There's one item if this reading leaves a run at least as long as the record, and else none.
+  claim (any news in result { is_in_band(threshold, news) })
+    == (tracker.current_at(threshold) is some(run)
+      and run.last == position
+      and run.length >= (before?.length else 0))
+  claim every j in 0..result.size {
+    every i in 0..j {
+      not (is_in_band(threshold, result[i]) and is_in_band(threshold, result[j]))
+    }
+  }
+
+  claim every news in result {
+    if is_in_band(threshold, news) {
+      identical(tracker.current_at(threshold), some(news.run))
+        and identical(
+          tracker.longest_at(threshold),
+          if news.outcome is :tied(_) { before } else { some(news.run) },
+        )
+        and match news.outcome {
+          :first => before is none
+          :tied(record) => identical(before, some(record))
+            and record.last < news.run.first
+            and record.length == news.run.length
+          :broke(record) => identical(before, some(record))
+            and record.last < news.run.first
+            and record.length == news.run.length - 1
+          :extended => before is some(record)
+            and record.first == news.run.first
+            and record.length == news.run.length - 1
+        }
+    }
+  }
+
+  tracker.add(reading)
+}
+
 // Past this, a count could overflow.
 const max_arrivals = 1 << 56
 
@@ -102,7 +153,8 @@ fn prove_for<T: Ordered + Copy + Owned>(
   threshold: T,
   length: Int,
 ) {
-  var used = copy tracker, missed = copy tracker
+  var used = copy tracker, missed = copy tracker, told = copy tracker
+  _ = hear_the_news(edit told, reading, threshold)
   if tracker.arrivals < max_arrivals { use_everything(edit used, reading, threshold, length) }
   if not (reading is some(value) and value == value) {
     _ = miss_a_reading(edit missed, reading, is_quiet, threshold, length)

@@ -51,7 +51,9 @@ pub spec fn News.is_true_of<T: Ordered + Copy>(
 // Whether no band is empty, and each is wholly below those before it.
 pub spec fn descends<T: Ordered + Copy>(news: [News<T>]) -> Bool {
   every j in 0..news.size {
-    news[j].covers(news[j].up_to) and every i in 0..j { reaches(news[i].above, news[j].up_to) }
+    news[j].covers(news[j].up_to)
+      and (if news[j].above is some(floor) { floor < news[j].up_to })
+      and every i in 0..j { reaches(news[i].above, news[j].up_to) }
   }
 }
 

@@ -16,6 +16,13 @@ pub spec data Scan<T> {
 }
 
 pub spec fn scan<T: Ordered + Copy>(history: [Arrival<T>], gaps: Gaps, threshold: T) -> Scan<T> {
+  claim if result.finished is some(run) { run.length > 0 and run.last < history.size }
+  claim if result.going is some(run) {
+    run.length > 0
+      and run.first <= run.last < history.size
+      and if result.finished is some(earlier) { earlier.last < run.first }
+  }
+
   if history.is_empty() { return Scan { finished: none, going: none } }
   position = history.size - 1
   before = scan(history[..position], gaps, threshold)
