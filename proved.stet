@@ -61,7 +61,10 @@ proof fn same_up_to<T: Ordered + Copy>(a: [Run<T>], b: [Run<T>], count: Int) {
       b[count - 1].level
     }
 
+    // At the lower of their two levels, each is its list's answer.
     prove identical(first_at(a, lower), stretch(some(a[count - 1])))
+
+    // The answers agree, so the two are the same run.
     prove identical(first_at(b, lower), stretch(some(b[count - 1])))
   }
 }

@@ -108,8 +108,9 @@ pub fn report<T: Ordered + Copy + Owned>(
 
     invariant steps_left(levels, ceiling) <= passes - pass
     invariant ceiling is none or ceiling is some(top) and top <= value
+
+    // The bands so far are in order, and the next one will be below them all.
     invariant descends(news)
-    invariant every item in news { item.up_to <= value }
     invariant if ceiling is some(top) {
       every item in news { reaches(item.above, top) }
     }

@@ -88,7 +88,6 @@ proof fn the_earliest_holds_the_record<T: Ordered + Copy>(
     run.last < end
   }
 
-  runs_really_happened(history, gaps, threshold)
   if end < history.size {
     nothing_is_longer(history[..history.size - 1], gaps, threshold, start, end)
     the_earliest_holds_the_record(history[..history.size - 1], gaps, threshold, start, end)

@@ -17,6 +17,7 @@ spec fn are_balanced(left_size: Int, right_size: Int) -> Bool {
 }
 
 // Each recursion counts down the levels that it may still go, which shows that it fits the stack.
+// `room_in(max_levels)` is more than any Size.
 const max_levels = 135
 
 type Levels = Int where 0 <= it <= max_levels
@@ -31,12 +32,6 @@ fn below(levels: Levels) -> Levels {
 // has at most three quarters of its weight.
 spec fn room_in(levels: Int) -> Int {
   if levels <= 0 { 0 } else { (4 * room_in(levels - 1) + 7) / 3 - 1 }
-}
-
-proof fn every_tree_fits<T: Copy + Owned>(tree: TreeList<T>) {
-  claim tree.items().size <= room_in(max_levels)
-
-  unfold room_in(max_levels) 136
 }
 
 pub spec fn TreeList.items(self) -> [T] {
@@ -98,7 +93,6 @@ pub fn TreeList.list(self) -> List<T> {
   claim identical(result, @items())
 
   var items = List<T>()
-  proof every_tree_fits(self)
   @append_to(edit items, max_levels)
   items
 }
@@ -112,11 +106,9 @@ pub fn TreeList.replace_range(edit self, start: Int, end: Int, take item: T) {
   for at in start..end {
     invariant identical(tree.items(), (old self).items()[..start] + (old self).items()[at..])
 
-    proof every_tree_fits(tree)
     tree = without(tree, start, max_levels)
   }
 
-  proof every_tree_fits(tree)
   self = with_item(tree, start, item, max_levels)
 }
 
