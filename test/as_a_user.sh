@@ -9,7 +9,11 @@ trap 'rm -rf "$project"' EXIT
 cd "$project"
 stet new . tool empty > /dev/null
 rm -f src/*.tests
-stet add "$package" sport/streaks
+stet add "$package" sport/streaks > added 2>&1
+cat added
+
+# The user is told of no call of `panic`, no loop that may not end, and no new guard.
+grep -q '^`sport/streaks` has 9 unproved guards that could panic\. ' added
 
 cat > src/main.stet <<'END'
 must only panic explicitly
