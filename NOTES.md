@@ -16,8 +16,13 @@
 3. A missing reading breaks or pauses runs as I chose, and never lengthens one.
 4. The best level for a length was really held for that long, and no higher level ever was.
 5. I'm told of every record that a reading breaks or ties, at every threshold, and of no other.
+6. Every call ends, and none panics in a tracker's first 2^56 readings.
+7. I can release my program whatever ordered type my readings have.
 
 ## Other rules that a user would notice
 - A run that's still going counts as soon as it's long enough. It needn't end to hold a record.
 - Asking for the best level over a length of 0 or less is the same as asking for a length of 1.
 - A run of one reading is a run like any other, so a single hot day can tie or break a record.
+- A reading with a NaN anywhere inside it, such as a record's field, counts as missing.
+- No run is at or above a threshold that's a NaN, and no news covers one.
+- 0.0 and -0.0 are the same level.

@@ -68,7 +68,9 @@ series where every reading leaves a record loads in about a second. While a seri
 highs, one reading can extend or tie thousands of records, and `add` lists them all.
 
 ## What's proved
-For readings of Int, F64 and Text, and for every series and threshold:
+All of this is for readings of Int, F64 and Text, and for every series and threshold.
+
+**The answers** (streaks.stet)
 - `longest_at` and `current_at` return exactly the run that a full scan finds (internal/scan.stet).
 - `records` has the record for every threshold and nothing else, in order, and none of them is beaten
   on both length and level by another.
@@ -76,13 +78,36 @@ For readings of Int, F64 and Text, and for every series and threshold:
 - `add` has one item of news for each threshold whose record was broken or tied, with the right run
   and outcome, and none for any other.
 
-For Int, in proved.stet:
-- A missing reading makes no news and changes no record. It ends each run or leaves it exactly as it
-  was, as you chose.
-- The scan itself is sound. Each run that it finds really happened, with that lowest value and that
-  many readings, and no unbroken stretch is longer than the record.
+**The scan itself,** judged by the readings alone (internal/scan_rules.stet)
+- Each run that it finds really happened, with that lowest value and that many readings.
+- No unbroken stretch is longer than the record, and of equally long ones the earliest holds it.
+- The run that's going reaches back to just after the last reading that was too low, or with
+  `:break_runs` the last that was too low or missing, and no further. It never starts or ends on a
+  missing reading.
 
-The proofs are about calls that return. That they do return, that the tree of records stays balanced,
-and that readings can be of other types are only tested. The tests also compare each call with a
-separate plain model, and run a million readings of eight shapes. Overflow of the counts is checked
-at run time.
+**What a user sees from one call to the next** (proved.stet)
+- A missing reading or a NaN makes no news and changes no record, whether it's given to `add` or
+  `add_quietly`. It ends each run or leaves it exactly as it was, as you chose.
+- A band has just the thresholds above `above` and up to `up_to`, and `covers` agrees for every item
+  that `add` returns. Its run and outcome match what `longest_at` and `current_at` say before and
+  after the reading.
+
+**That calls return** (proved.stet and internal/proved.stet)
+- Every call ends, and none panics in a tracker's first 2^56 readings.
+- The tree of records stays balanced, so no recursion goes more than 135 levels down.
+
+### Where the proofs stop
+- Running out of memory isn't covered, and nor is a caller who has left too little stack.
+- Other types of reading are only tested. A record with text and a float in it is compared with the
+  plain model, and test/as_a_user.sh releases and runs a program with nine types.
+- That a band is never cut in two for no reason is only tested.
+- The times under Cost are only measured. test/large.sh runs a million readings of eight shapes.
+
+The tests also compare each call with a separate plain model (tests/model.tests), on Ints, on text,
+and on floats with NaNs, both zeros and the infinities.
+
+`stet add` says that the package has 9 unproved guards, because it doesn't use the claims. Those
+checks stay at run time for every type. For Int, F64 and Text it's proved that none fails in the
+first 2^56 readings. A line `must not panic` in streaks.stet would quiet the message. But your
+release would then have to prove the package's claims again for your own type, and for some lists
+and records the prover can't.
