@@ -11,7 +11,7 @@ rm -f src/*.tests
 stet add "$package" sport/streaks
 
 cat > src/main.stet <<'END'
-import sport/streaks { Streaks }
+import sport/streaks { News, Run, Streaks }
 
 type Diary { tracker: Streaks<List<Text>>, days: Int }
 
@@ -23,7 +23,63 @@ fn Diary.note(edit self, words: List<Text>) {
   @days += 1
 }
 
+data Season { scores: List<F64>, league: Text, wins: Int }
+Season is Ordered
+
+data Weather { high: F64, low: F64, sky: Text, wind: F32, gusts: [F64; 3], rain: Bool, at: Moment }
+Weather is Ordered
+
+// Between them, these claims have those of every call proved for T.
+fn note<T: Ordered + Copy + Owned>(edit tracker: Streaks<T>, reading: T) -> List<News<T>> {
+  claim tracker.arrivals == old tracker.arrivals + 2
+  claim every news in result { news.covers(news.up_to) }
+
+  tracker.add_quietly(none)
+  tracker.add(reading)
+}
+
+fn shortfall<T: Ordered + Copy + Owned>(tracker: Streaks<T>, threshold: T) -> Int {
+  claim result >= 0
+
+  (tracker.longest_at(threshold)?.length else 0) - (tracker.current_at(threshold)?.length else 0)
+}
+
+fn best_week<T: Ordered + Copy + Owned>(tracker: Streaks<T>) -> Run<T>? {
+  claim if result is some(run) { run.length >= 7 }
+
+  tracker.highest_for(7)
+}
+
+fn ladder<T: Ordered + Copy + Owned>(tracker: Streaks<T>) -> List<Run<T>> {
+  claim result.size < 2 or result[0].level < result[1].level
+
+  tracker.records()
+}
+
+fn track<T: Ordered + Copy + Owned>(reading: T) {
+  var tracker = Streaks<T>.new(:pause_runs)
+  news = note(edit tracker, reading)
+  has_week = best_week(tracker) is not none
+  Console.print("{news.size} {shortfall(tracker, reading)} {has_week} {ladder(tracker).size}")
+}
+
 fn main() {
+  season = Season { scores: [1.5], league: "north", wins: 3 }
+  weather = Weather {
+    high: 31.0,
+    low: 19.5,
+    sky: "clear",
+    wind: 2.0,
+    gusts: [3.0, 4.5, 4.0],
+    rain: false,
+    at: Moment.from_ms(0),
+  }
+
+  track<List<Text>>(["hot"])
+  track<List<F64>>([0.5])
+  track<List<Season>>([season])
+  track<Weather>(weather)
+
   var diary = Diary { tracker: Streaks.new(:break_runs), days: 0 }
   diary.note(["hot", "dry"])
   Console.print("{diary.days} {diary.tracker.records().size}")
@@ -34,3 +90,4 @@ stet release
 out/main > answers
 cat answers
 grep -qx '1 1' answers
+test "$(grep -cx '1 0 false 1' answers)" = 4
