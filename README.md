@@ -106,7 +106,7 @@ All of this is for readings of Int, F64 and Text, and for every series and thres
 The tests also compare each call with a separate plain model (tests/model.tests), on Ints, on text,
 and on floats with NaNs, both zeros and the infinities.
 
-`stet add` says that the package has 9 unproved guards, because it doesn't use the claims. Those
+`stet add` says that the package has 11 unproved guards, because it doesn't use the claims. Those
 checks stay at run time for every type. For Int, F64 and Text it's proved that none fails in the
 first 2^56 readings. A line `must not panic` in streaks.stet would quiet the message. But your
 release would then have to prove the package's claims again for your own type, and for some lists

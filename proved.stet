@@ -35,6 +35,16 @@ fn miss_a_reading<T: Ordered + Copy + Owned>(
   }
 
   proof same_answers_same_records(before, after)
+
+  // Neither best level is above the other, so they pick out the same record.
+  spec best = tracker.highest_for(length)
+  spec was_best = (old tracker).highest_for(length)
+  prove if best is some(now) { was_best is some(then) and then.level >= now.level }
+  prove if was_best is some(then) { best is some(now) and now.level >= then.level }
+  prove if best is some(now) and was_best is some(then) {
+    identical(first_at(after, now.level), first_at(after, then.level))
+  }
+
   news
 }
 

@@ -6,7 +6,7 @@ pub module
 import ./internal/board { Board, first_at, is_staircase }
 import ./internal/current { Current, hides_within }
 import ./internal/news
-import ./internal/order { has_order, higher }
+import ./internal/order { has_order, higher, in_operators }
 import ./internal/run
 import ./internal/scan { Arrival, length_of, scan, stretch }
 
@@ -68,6 +68,8 @@ pub fn Streaks.add(edit self, reading: T?) -> List<News<T>> {
         and value == value
         and news.makes_news((old self).scan(threshold), value, threshold))
       == any item in result { item.covers(threshold) }
+  } by {
+    in_operators<T>()
   }
 
   claim every threshold: T {
@@ -125,6 +127,8 @@ pub fn Streaks.highest_for(self, length: Int) -> Run<T>? {
     if @scan(threshold).record() is some(record) and record.length >= length {
       result is some(best) and best.level >= threshold
     }
+  } by {
+    in_operators<T>()
   }
 
   @longest_at(try higher(@ended.highest_level(length), @current.highest_level(length)))
@@ -134,6 +138,12 @@ pub fn Streaks.highest_for(self, length: Int) -> Run<T>? {
 // Each holds it for the thresholds up to its own level that are above the level of the one before.
 pub fn Streaks.records(self) -> List<Run<T>> {
   claim is_staircase(result)
+  claim every j in 0..result.size {
+    every i in 0..j { result[i].level < result[j].level }
+  } by {
+    in_operators<T>()
+  }
+
   claim every threshold: T {
     identical(first_at(result, threshold), @scan(threshold).record())
   }
@@ -143,6 +153,8 @@ pub fn Streaks.records(self) -> List<Run<T>> {
   // No record is beaten on both length and level by another.
   claim every kept in result {
     not any other in result { other.length > kept.length and other.level >= kept.level }
+  } by {
+    in_operators<T>()
   }
 
   var board = copy @ended

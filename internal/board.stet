@@ -1,7 +1,8 @@
 // The record board: of the runs that have been offered, the longest for each threshold.
+import ./order { at_least, is_among, is_at_least, is_below, is_nan }
 import ./run { Run }
 import ./scan { Stretch, length_of, longer, reaches, stretch }
-import ./tree_list { TreeList }
+import ./tree_list { TreeList, max_size }
 
 // The records form a staircase. Each is at a higher level than the one before it, and is no longer.
 // So the record for a threshold is the first one that's at or above it.
@@ -10,14 +11,14 @@ pub type Board<T: Ordered + Copy + Owned> { records: TreeList<Run<T>> }
 
 pub spec fn is_staircase<T: Ordered>(runs: [Run<T>]) -> Bool {
   every j in 0..runs.size {
-    runs[j].length > 0 and runs[j].level == runs[j].level and every i in 0..j {
-      runs[i].level < runs[j].level and runs[i].length >= runs[j].length
+    runs[j].length > 0 and not is_nan(runs[j].level) and every i in 0..j {
+      is_below(runs[i].level, runs[j].level) and runs[i].length >= runs[j].length
     }
   }
 }
 
 pub spec fn first_at<T: Ordered + Copy>(runs: [Run<T>], threshold: T) -> Stretch<T>? {
-  stretch(runs[try runs.find_where(run => run.level >= threshold)])
+  stretch(runs[try runs.find_where(run => at_least(run.level, threshold))])
 }
 
 pub spec fn Board.at(self, threshold: T) -> Stretch<T>? { first_at(@records.items(), threshold) }
@@ -45,7 +46,7 @@ pub fn Board.highest_level(self, length: Int) -> T? {
     reaches(result, threshold) == (length_of(@at(threshold)) >= max(length, 1))
   }
 
-  claim if result is some(level) { @levels().has(level) }
+  claim if result is some(level) { is_among(level, @levels()) }
 
   @records.get(@count_lasting(length) - 1)?.level
 }
@@ -53,9 +54,11 @@ pub fn Board.highest_level(self, length: Int) -> T? {
 // The level of the highest record that's below a threshold.
 pub fn Board.level_below(self, threshold: T) -> T? {
   claim not reaches(result, threshold)
-  claim if result is some(level) { @levels().has(level) }
+  claim if result is some(level) { is_among(level, @levels()) }
   claim every lower: T {
-    if lower <= threshold and not reaches(result, lower) { identical(@at(lower), @at(threshold)) }
+    if at_least(threshold, lower) and not reaches(result, lower) {
+      identical(@at(lower), @at(threshold))
+    }
   }
 
   @records.get(@count_below(threshold) - 1)?.level
@@ -66,13 +69,14 @@ pub fn Board.level_below(self, threshold: T) -> T? {
 //
 // If this were `pub`, each user's release would have to prove its `proved require` for their type.
 internal fn Board.offer(edit self, run: Run<T>) {
-  proved require run.length > 0 and run.level == run.level
+  proved require run.length > 0 and not is_nan(run.level)
+  proved require @size() < max_size
   claim @size() <= (old self).size() + 1
   claim every threshold: T {
     before = (old self).at(threshold)
     identical(
       @at(threshold),
-      if run.level >= threshold { longer(before, stretch(run)) } else { before },
+      if at_least(run.level, threshold) { longer(before, stretch(run)) } else { before },
     )
   }
 
@@ -80,7 +84,7 @@ internal fn Board.offer(edit self, run: Run<T>) {
   if @records.get(at) is some(holder) and holder.length >= run.length { return }
 
   start = @count_lasting(run.length)
-  end = @records.partition_point(record => record.level <= run.level)
+  end = @records.partition_point(record => is_at_least(run.level, record.level))
   @records.replace_range(start, end, run)
 }
 
@@ -94,9 +98,9 @@ pub fn Board.list(self) -> List<Run<T>> {
 
 fn Board.count_below(self, threshold: T) -> Int {
   claim 0 <= result <= @records.items().size
-  claim every i, record in @records.items() { (record.level >= threshold) == (i >= result) }
+  claim every i, record in @records.items() { at_least(record.level, threshold) == (i >= result) }
 
-  @records.partition_point(record => not (record.level >= threshold))
+  @records.partition_point(record => not is_at_least(record.level, threshold))
 }
 
 fn Board.count_lasting(self, length: Int) -> Int {

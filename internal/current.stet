@@ -1,7 +1,9 @@
 // The runs that are still going, for every threshold at once.
 import ./board { Board }
+import ./order { at_least, has_order, is_among, is_at_least, is_below, is_nan }
 import ./run { Run }
 import ./scan { Stretch, grown, length_of, longer, reaches, stretch }
+import ./tree_list { max_size }
 
 // Where a run began. Its length and its end aren't stored, so a reading lengthens every run that it
 // continues without visiting any of them.
@@ -18,12 +20,10 @@ pub type Current<T: Ordered + Copy + Owned> {
 
 spec fn are_nested<T: Ordered>(starts: [Start<T>], readings: Int) -> Bool {
   readings >= 0 and every j in 0..starts.size {
-    0 <= starts[j].earlier_readings < readings
-      and starts[j].level == starts[j].level
-      and every i in 0..j {
-        starts[i].level < starts[j].level
-          and starts[i].earlier_readings < starts[j].earlier_readings
-      }
+    0 <= starts[j].earlier_readings < readings and not is_nan(starts[j].level) and every i in 0..j {
+      is_below(starts[i].level, starts[j].level)
+        and starts[i].earlier_readings < starts[j].earlier_readings
+    }
   }
 }
 
@@ -37,7 +37,7 @@ spec fn stretch_from<T: Copy>(start: Start<T>, readings: Int, last: Int) -> Stre
 }
 
 pub spec fn Current.at(self, threshold: T) -> Stretch<T>? {
-  index = try @starts.find_where(start => start.level >= threshold)
+  index = try @starts.find_where(start => at_least(start.level, threshold))
   stretch_from(@starts[index], @readings, @last)
 }
 
@@ -73,7 +73,7 @@ pub fn Current.highest_level(self, length: Int) -> T? {
     reaches(result, threshold) == (length_of(@at(threshold)) >= max(length, 1))
   }
 
-  claim if result is some(level) { @levels().has(level) }
+  claim if result is some(level) { is_among(level, @levels()) }
 
   count = @starts.partition_point(start => @readings - start.earlier_readings >= length)
   @starts.get(count - 1)?.level
@@ -82,9 +82,11 @@ pub fn Current.highest_level(self, length: Int) -> T? {
 // The level of the highest run that's below a threshold.
 pub fn Current.level_below(self, threshold: T) -> T? {
   claim not reaches(result, threshold)
-  claim if result is some(level) { @levels().has(level) }
+  claim if result is some(level) { is_among(level, @levels()) }
   claim every lower: T {
-    if lower <= threshold and not reaches(result, lower) { identical(@at(lower), @at(threshold)) }
+    if at_least(threshold, lower) and not reaches(result, lower) {
+      identical(@at(lower), @at(threshold))
+    }
   }
 
   @starts.get(@count_below(threshold) - 1)?.level
@@ -92,11 +94,11 @@ pub fn Current.level_below(self, threshold: T) -> T? {
 
 // Continues the runs at or below the value, and ends the others, which are offered to the board.
 pub fn Current.add(edit self, value: T, position: Int, edit board: Board<T>) {
-  require value == value
+  require has_order(value), @size() + board.size() <= max_size
   claim @readings == old @readings + 1
   claim @size() + board.size() <= (old self).size() + (old board).size() + 1
   claim every threshold: T {
-    if value >= threshold {
+    if at_least(value, threshold) {
       identical(@at(threshold), some(grown((old self).at(threshold), value, position)))
     } else {
       @at(threshold) is none
@@ -104,7 +106,7 @@ pub fn Current.add(edit self, value: T, position: Int, edit board: Board<T>) {
   }
 
   claim every threshold: T {
-    if value >= threshold {
+    if at_least(value, threshold) {
       hides_within(board.at(threshold), (old board).at(threshold), length_of(@at(threshold)))
     } else {
       identical(board.at(threshold), longer((old board).at(threshold), (old self).at(threshold)))
@@ -112,12 +114,12 @@ pub fn Current.add(edit self, value: T, position: Int, edit board: Board<T>) {
   }
 
   var next = Start { level: value, first: position, earlier_readings: @readings }
-  while @starts.last() is some(top) and top.level >= value {
+  while @starts.last() is some(top) and is_at_least(top.level, value) {
     spec all = old @starts
 
     invariant @starts.size + board.size() <= all.size + (old board).size()
     invariant @starts.size <= all.size and identical(@starts, all[..@starts.size])
-    invariant every i in @starts.size..all.size { all[i].level >= value }
+    invariant every i in @starts.size..all.size { at_least(all[i].level, value) }
     invariant if @starts.size == all.size {
       next.first == position and next.earlier_readings == @readings
     } else {
@@ -126,7 +128,7 @@ pub fn Current.add(edit self, value: T, position: Int, edit board: Board<T>) {
     }
 
     invariant every threshold: T {
-      if value >= threshold or reaches(@starts.last()?.level, threshold) {
+      if at_least(value, threshold) or reaches(@starts.last()?.level, threshold) {
         hides_within(
           board.at(threshold),
           (old board).at(threshold),
@@ -137,7 +139,7 @@ pub fn Current.add(edit self, value: T, position: Int, edit board: Board<T>) {
       }
     }
 
-    if top.level > value { board.offer(@run_from(top)) }
+    if not is_at_least(value, top.level) { board.offer(@run_from(top)) }
 
     // The run at the new value's level reaches back over this one.
     next.first = top.first
@@ -152,6 +154,7 @@ pub fn Current.add(edit self, value: T, position: Int, edit board: Board<T>) {
 
 // Offers every run to the board, as it stands now.
 pub fn Current.offer_all(self, edit board: Board<T>) {
+  require @size() + board.size() <= max_size
   claim board.size() <= (old board).size() + @size()
   claim every threshold: T {
     identical(board.at(threshold), longer((old board).at(threshold), @at(threshold)))
@@ -160,7 +163,7 @@ pub fn Current.offer_all(self, edit board: Board<T>) {
   for at, start in reverse @starts {
     invariant board.size() + at <= (old board).size() + @size()
     invariant every threshold: T {
-      if at > 0 and @starts[at - 1].level >= threshold {
+      if at > 0 and at_least(@starts[at - 1].level, threshold) {
         hides_within(
           board.at(threshold),
           (old board).at(threshold),
@@ -184,9 +187,9 @@ pub fn Current.clear(edit self) {
 
 fn Current.count_below(self, threshold: T) -> Int {
   claim 0 <= result <= @starts.size
-  claim every i, start in @starts { (start.level >= threshold) == (i >= result) }
+  claim every i, start in @starts { at_least(start.level, threshold) == (i >= result) }
 
-  @starts.partition_point(start => not (start.level >= threshold))
+  @starts.partition_point(start => not is_at_least(start.level, threshold))
 }
 
 fn Current.run_from(self, start: Start<T>) -> Run<T> {

@@ -1,7 +1,7 @@
 // Works out which records a reading breaks or ties.
 import ./board { Board }
 import ./current { Current }
-import ./order { higher }
+import ./order { at_least, has_order, higher, is_among, is_at_least, is_below, is_nan }
 import ./run { Run }
 import ./scan { Scan, grown, length_of, reaches, stretch }
 
@@ -21,12 +21,12 @@ pub data News<T: Ordered> {
 
 // Whether this news is about the record for a threshold.
 pub fn News.covers(self, threshold: T) -> Bool {
-  @up_to >= threshold and not (@above is some(floor) and floor >= threshold)
+  is_at_least(@up_to, threshold) and not (@above is some(floor) and is_at_least(floor, threshold))
 }
 
 // Whether a value breaks or ties the record, given a threshold's scan from before it arrived.
 pub spec fn makes_news<T: Ordered + Copy>(before: Scan<T>, value: T, threshold: T) -> Bool {
-  value >= threshold and length_of(before.going) + 1 >= length_of(before.record())
+  at_least(value, threshold) and length_of(before.going) + 1 >= length_of(before.record())
 }
 
 // Whether the news has the right run and outcome, given a threshold's scan from before it arrived.
@@ -52,7 +52,7 @@ pub spec fn News.is_true_of<T: Ordered + Copy>(
 pub spec fn descends<T: Ordered + Copy>(news: [News<T>]) -> Bool {
   every j in 0..news.size {
     news[j].covers(news[j].up_to)
-      and (if news[j].above is some(floor) { floor < news[j].up_to })
+      and (if news[j].above is some(floor) { is_below(floor, news[j].up_to) })
       and every i in 0..j { reaches(news[i].above, news[j].up_to) }
   }
 }
@@ -68,12 +68,12 @@ spec fn view<T: Ordered + Copy + Owned>(
 // The ceiling in `report` only ever falls to a level that's kept, so it has this many steps left.
 spec fn steps_left<T: Ordered>(levels: [T], ceiling: T?) -> Int {
   top = ceiling else return 0
-  1 + levels.count(level => level < top)
+  1 + levels.count(level => is_below(level, top))
 }
 
 proof fn falling_takes_a_step<T: Ordered>(levels: [T], top: T) {
   claim every next: T {
-    if next < top and levels.has(next) {
+    if is_below(next, top) and is_among(next, levels) {
       steps_left(levels, some(next)) < steps_left(levels, some(top))
     }
   }
@@ -86,7 +86,7 @@ pub fn report<T: Ordered + Copy + Owned>(
   current: Current<T>,
   ended: Board<T>,
 ) -> List<News<T>> {
-  require value == value
+  require has_order(value)
   claim descends(result)
   claim every threshold: T {
     makes_news(view(current, ended, threshold), value, threshold)
@@ -107,7 +107,7 @@ pub fn report<T: Ordered + Copy + Owned>(
     spec levels = current.levels() + ended.levels()
 
     invariant steps_left(levels, ceiling) <= passes - pass
-    invariant ceiling is none or ceiling is some(top) and top <= value
+    invariant if ceiling is some(top) { not is_nan(top) and at_least(value, top) }
 
     // The bands so far are in order, and the next one will be below them all.
     invariant descends(news)
@@ -160,7 +160,7 @@ pub fn report<T: Ordered + Copy + Owned>(
 // The run with one more reading, or a new one if none was going.
 inline fn continued<T: Ordered + Copy + Owned>(going: Run<T>?, value: T, position: Int) -> Run<T> {
   run = going else return Run { level: value, length: 1, first: position, last: position }
-  level = if run.level < value { run.level } else { value }
+  level = if is_at_least(run.level, value) { value } else { run.level }
   Run { level, length: run.length + 1, first: run.first, last: position }
 }
 

@@ -1,6 +1,7 @@
 // What a full scan of the readings finds for one threshold. The package's claims are written in
 // these terms. None of this is ever compiled, and it calls none of the code that it describes.
 import ../streaks { Gaps }
+import ./order { at_least, is_nan }
 import ./run { Run }
 
 // A Run, but with numbers that have no limit.
@@ -27,8 +28,8 @@ pub spec fn scan<T: Ordered + Copy>(history: [Arrival<T>], gaps: Gaps, threshold
   position = history.size - 1
   before = scan(history[..position], gaps, threshold)
   stopped = Scan { finished: before.record(), going: none }
-  if history[position].reading is some(value) and value == value {
-    if value >= threshold {
+  if history[position].reading is some(value) and not is_nan(value) {
+    if at_least(value, threshold) {
       Scan { ..before, going: grown(before.going, value, position) }
     } else {
       stopped
@@ -47,7 +48,7 @@ pub spec fn longer<T: Copy>(earlier: Stretch<T>?, later: Stretch<T>?) -> Stretch
 
 pub spec fn grown<T: Ordered + Copy>(going: Stretch<T>?, value: T, position: Int) -> Stretch<T> {
   run = going else return Stretch { level: value, length: 1, first: position, last: position }
-  lowest = if value <= run.level { value } else { run.level }
+  lowest = if at_least(run.level, value) { value } else { run.level }
   Stretch { level: lowest, length: run.length + 1, first: run.first, last: position }
 }
 
@@ -60,5 +61,5 @@ pub spec fn stretch<T: Copy>(run: Run<T>?) -> Stretch<T>? {
 
 // Whether there's a level, and it's at or above a threshold.
 pub spec fn reaches<T: Ordered>(level: T?, threshold: T) -> Bool {
-  level is some(value) and value >= threshold
+  level is some(value) and at_least(value, threshold)
 }

@@ -98,8 +98,8 @@ pub fn TreeList.list(self) -> List<T> {
 }
 
 // Puts one item in place of those from `start` up to but not including `end`, which may be none.
-pub fn TreeList.replace_range(edit self, start: Int, end: Int, take item: T) {
-  require 0 <= start <= end <= @size() < max_size
+internal fn TreeList.replace_range(edit self, start: Int, end: Int, take item: T) {
+  proved require 0 <= start <= end <= @size() < max_size
   claim identical(@items(), (old self).items()[..start] + [old item] + (old self).items()[end..])
 
   var tree = replace(edit self, :empty)
