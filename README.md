@@ -99,7 +99,7 @@ All of this is for readings of Int, F64 and Text, and for every series and thres
 ### Where the proofs stop
 - Running out of memory isn't covered, and nor is a caller who has left too little stack.
 - Other types of reading are only tested. A record with text and a float in it is compared with the
-  plain model, and test/as_a_user.sh releases and runs a program with nine types.
+  plain model, and test/as_a_user.sh releases and runs a program with ten types.
 - That a band is never cut in two for no reason is only tested.
 - The times under Cost are only measured. test/large.sh runs a million readings of eight shapes.
 

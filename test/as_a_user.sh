@@ -1,7 +1,7 @@
 #!/bin/sh
 # Adds the package to a new program, and releases that with readings of many types. A release has to
-# prove any claim that it depends on again for the user's type, and for a list or a wide record the
-# prover may not manage it. So this fails if a change makes users depend on the claims.
+# prove any claim that it depends on again for the user's type, and for a type that contains itself
+# the prover can't. So this fails if a change makes users with no claims depend on the package's.
 set -e
 package=$PWD
 project=$(mktemp -d)
@@ -22,6 +22,9 @@ import sport/streaks { Streaks }
 
 data Season { scores: List<F64>, league: Text, wins: Int }
 Season is Ordered
+
+data Bracket { wins: Int, rounds: List<Bracket> }
+Bracket is Ordered
 
 fn track<T: Ordered + Copy + Owned>(low: T, high: T) {
   var tracker = Streaks<T>.new(:break_runs)
@@ -46,10 +49,13 @@ fn main() {
   season = Season { scores: [1.5], league: "north", wins: 3 }
   track<Season>(season, Season { ..season, wins: 4 })
   track<List<Season>>([season], [season, season])
+
+  final = Bracket { wins: 1, rounds: [] }
+  track<Bracket>(final, Bracket { wins: 1, rounds: [final] })
 }
 END
 
 stet release
 out/main > answers
 cat answers
-test "$(grep -cx '1 2 3 true 2' answers)" = 9
+test "$(grep -cx '1 2 3 true 2' answers)" = 10
