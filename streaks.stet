@@ -69,7 +69,7 @@ pub fn Streaks.add(edit self, reading: T?) -> List<News<T>> {
         and news.makes_news((old self).scan(threshold), value, threshold))
       == any item in result { item.covers(threshold) }
   } by {
-    in_operators<T>()
+    in_operators<T>()  // This keeps the proof short for a user's list or wide record.
   }
 
   claim every threshold: T {
@@ -128,7 +128,7 @@ pub fn Streaks.highest_for(self, length: Int) -> Run<T>? {
       result is some(best) and best.level >= threshold
     }
   } by {
-    in_operators<T>()
+    in_operators<T>()  // This keeps the proof short for a user's list or wide record.
   }
 
   @longest_at(try higher(@ended.highest_level(length), @current.highest_level(length)))
@@ -141,7 +141,7 @@ pub fn Streaks.records(self) -> List<Run<T>> {
   claim every j in 0..result.size {
     every i in 0..j { result[i].level < result[j].level }
   } by {
-    in_operators<T>()
+    in_operators<T>()  // This keeps the proof short for a user's list or wide record.
   }
 
   claim every threshold: T {
@@ -154,7 +154,7 @@ pub fn Streaks.records(self) -> List<Run<T>> {
   claim every kept in result {
     not any other in result { other.length > kept.length and other.level >= kept.level }
   } by {
-    in_operators<T>()
+    in_operators<T>()  // This keeps the proof short for a user's list or wide record.
   }
 
   var board = copy @ended

@@ -117,6 +117,7 @@ pub fn Current.add(edit self, value: T, position: Int, edit board: Board<T>) {
   while @starts.last() is some(top) and is_at_least(top.level, value) {
     spec all = old @starts
 
+    // Each run that goes on the board has left the stack, so the board always has room.
     invariant @starts.size + board.size() <= all.size + (old board).size()
     invariant @starts.size <= all.size and identical(@starts, all[..@starts.size])
     invariant every i in @starts.size..all.size { at_least(all[i].level, value) }
