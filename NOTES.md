@@ -8,7 +8,12 @@
   threshold. A later run that just equals a record, or a shorter run at a record's level, answers no
   question, and keeping them would take memory without end. The tie is reported when it happens.
 - **Does a run that already holds a record break it again each time it grows?** It's reported, but as
-  `extended`, so that a caller can tell the day that a record fell from the days after.
+  `extended`, so that a caller can tell the day that a record fell from the days after. That makes
+  the news quadratic on a rising series (see Cost in README.md). A call that left `extended` out
+  would be fast on a steady climb, though not on a series that keeps tying its records.
+- **Should programs under `must not panic` be able to use this?** They can't today. The package
+  would need a stated limit on its readings, and its own `must not panic`. Every user's release would
+  then prove its claims again, and one whose type of reading contains itself would be refused.
 
 ## Rules that must always hold
 1. The record run for any threshold is exactly the one that a full scan of my readings would find.
@@ -17,7 +22,8 @@
 4. The best level for a length was really held for that long, and no higher level ever was.
 5. I'm told of every record that a reading breaks or ties, at every threshold, and of no other.
 6. Every call ends, and none panics in a tracker's first 2^56 readings.
-7. I can release my program whatever ordered type my readings have.
+7. I can release my program whatever ordered type my readings have. I can have claims of my own on
+   code that calls a tracker too, unless that type contains itself.
 
 ## Other rules that a user would notice
 - A run that's still going counts as soon as it's long enough. It needn't end to hold a record.

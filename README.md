@@ -64,11 +64,15 @@ each for every distinct value. `add_quietly` (amortized) and the three lookups t
 `add` takes that again for each item of news, and at worst for each run that's going.
 
 In bench/main.stet, a million noisy readings load in under 0.1 s, or in 0.6 s with their news. A
-series where every reading leaves a record loads in about a second. While a series keeps making new
-highs, one reading can extend or tie thousands of records, and `add` lists them all.
+series where every reading leaves a record loads in about a second.
+
+**On a series that trends upward, `add` can take quadratic time in all.** One reading can extend or
+tie thousands of records, and `add` lists them all. A steady climb of 40,000 readings makes 800
+million items of news, which takes about 40 s. `add_quietly` and the lookups stay fast.
 
 ## What's proved
 All of this is for readings of Int, F64 and Text, and for every series and threshold.
+(`stet prove --list-claims` names only Int for most claims, but proved.stet has all three proved.)
 
 **The answers** (streaks.stet)
 - `longest_at` and `current_at` return exactly the run that a full scan finds (internal/scan.stet).
@@ -106,8 +110,13 @@ All of this is for readings of Int, F64 and Text, and for every series and thres
 The tests also compare each call with a separate plain model (tests/model.tests), on Ints, on text,
 and on floats with NaNs, both zeros and the infinities.
 
-`stet add` says that the package has 11 unproved guards, because it doesn't use the claims. Those
-checks stay at run time for every type. For Int, F64 and Text it's proved that none fails in the
-first 2^56 readings. A line `must not panic` in streaks.stet would quiet the message. But your
-release would then have to prove the package's claims again for your own type, and for some lists
-and records the prover can't.
+## Releasing your program
+- **If you have a claim on code that calls a tracker,** whatever it's about, your release proves the
+  package's claims again for your type of reading. That takes a few seconds, and
+  test/with_claims.sh tries it on lists and a wide record. It fails for a type that contains
+  itself, such as a tree, so keep those trackers away from your claims.
+- **`stet add` reports 11 unproved guards,** because it doesn't use the claims. Those checks stay at
+  run time. For Int, F64 and Text it's proved that none fails in the first 2^56 readings.
+- **Code under `must not panic` can't call `add`, `add_quietly` or `records`,** because of those
+  guards. Use `must only panic explicitly`. Or, on a function that requires a limit on `arrivals`,
+  write `claim never panics except ["deep recursion"]`.
