@@ -7,6 +7,7 @@ import ./internal/board { Board, first_at, is_staircase }
 import ./internal/current { Current, hides_within }
 import ./internal/news
 import ./internal/order { has_order, higher, in_operators }
+import ./internal/past { Past }
 import ./internal/run
 import ./internal/scan { Arrival, length_of, scan, stretch }
 
@@ -35,6 +36,7 @@ pub type Streaks<T: Ordered + Copy + Owned> {
   pub readonly arrivals: Int,
   current: Current<T>,
   ended: Board<T>,
+  past: Past<T>,
   history: ProofOnly<List<Arrival<T>>>,  // Only the claims have this, and it isn't stored.
 }
   claim @arrivals == @history.size
@@ -52,7 +54,14 @@ pub spec fn Streaks.scan(self, threshold: T) -> Scan<T> { scan(@history, @gaps, 
 pub fn Streaks.new(gaps: Gaps) -> Streaks<T> {
   claim result.gaps == gaps and result.history.is_empty()
 
-  Streaks { gaps, arrivals: 0, current: Current.new(), ended: Board.new(), history: proof_only([]) }
+  Streaks {
+    gaps,
+    arrivals: 0,
+    current: Current.new(),
+    ended: Board.new(),
+    past: Past.new(),
+    history: proof_only([]),
+  }
 }
 
 // Adds the next reading, or none if it's missing. A NaN counts as missing.
@@ -95,8 +104,10 @@ pub fn Streaks.add_quietly(edit self, reading: T?) {
   claim @gaps == old @gaps and identical(@history, old @history + [Arrival { reading }])
 
   if reading is some(value) and has_order(value) {
+    @current.retire_above(reading, edit @past)
     @current.add(value, @arrivals, edit @ended)
   } else if @gaps == :break_runs {
+    @current.retire_above(none, edit @past)
     @current.offer_all(edit @ended)
     @current.clear()
   }
@@ -167,4 +178,11 @@ pub fn Streaks.current_at(self, threshold: T) -> Run<T>? {
   claim identical(stretch(result), @scan(threshold).going)
 
   @current.run_at(threshold)
+}
+
+// When did it last happen? Returns the most recent run at or above a threshold that has at least
+// this many readings. It may still be going.
+pub fn Streaks.latest_at(self, threshold: T, length: Int) -> Run<T>? {
+  if @current.run_at(threshold) is some(going) and going.length >= length { return going }
+  @past.latest_at(threshold, length)
 }

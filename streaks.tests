@@ -137,3 +137,21 @@ test "a missing reading or a NaN changes no record, whichever call adds it" {
   expect after.arrivals == 7 and after.records() == before.records()
   expect after.current_at(30.0) == if gaps == :pause_runs { span(35.0, 3, 3, 5) } else { none }
 }
+
+fn series_a() -> Streaks<Int> {
+  tracking<Int>(:break_runs, [31, 32, 33, 31, 20, 30, 34, 30, 20, 35, 20, 32, 33])
+}
+
+test "the last time that it happened may be still going, or never have been a record" {
+  heat = series_a()
+  expect heat.latest_at(30, 4) == span(31, 4, 0, 3)
+  expect heat.latest_at(30, 3) == span(30, 3, 5, 7)
+  expect heat.latest_at(30, 2) == span(32, 2, 11, 12)
+  expect heat.latest_at(34, each(1, 0, Int.min_value())) == span(35, 1, 9, 9)
+  expect heat.latest_at(30, each(5, Int.max_value())) is none and heat.latest_at(36, 1) is none
+}
+
+test "the last run reaches as far as its threshold allows" {
+  heat = tracking<Int>(:break_runs, [35, 35, 30, 35])
+  expect heat.latest_at(31, 2) == span(35, 2, 0, 1) and heat.latest_at(30, 2) == span(30, 4, 0, 3)
+}

@@ -1,6 +1,7 @@
 // The runs that are still going, for every threshold at once.
 import ./board { Board }
 import ./order { at_least, has_order, is_among, is_at_least, is_below, is_nan }
+import ./past { Past }
 import ./run { Run }
 import ./scan { Stretch, grown, length_of, longer, reaches, stretch }
 import ./tree_list { max_size }
@@ -176,6 +177,14 @@ pub fn Current.offer_all(self, edit board: Board<T>) {
     }
 
     board.offer(@run_from(start))
+  }
+}
+
+// Adds the runs that a value would end to the past. With no value, that's all of them.
+pub fn Current.retire_above(self, value: T?, edit past: Past<T>) {
+  for start in reverse @starts {
+    if value is some(floor) and is_at_least(floor, start.level) { return }
+    past.add(@run_from(start))
   }
 }
 

@@ -52,6 +52,11 @@ fn expect_treated_as<T: Ordered + Copy + Owned>(
 
   for length in 0..=readings.size + 1 {
     expect tracker.highest_for(length) == model.highest_for(readings, gaps, length)
+    for threshold in thresholds {
+      latest = model.latest_at(readings, gaps, threshold, length)
+      expect tracker.latest_at(threshold, length) == latest
+      expect quiet.latest_at(threshold, length) == latest
+    }
   }
 }
 

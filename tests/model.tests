@@ -39,6 +39,16 @@ pub fn current_at<T: Ordered + Copy + Owned>(readings: [T?], gaps: Gaps, thresho
   if is_going { runs.last() } else { none }
 }
 
+pub fn latest_at<T: Ordered + Copy + Owned>(
+  readings: [T?],
+  gaps: Gaps,
+  threshold: T,
+  length: Int,
+) -> Run<T>? {
+  (runs, _) = runs_at(readings, gaps, threshold)
+  runs.last_where(run => run.length >= max(length, 1))
+}
+
 pub fn highest_for<T: Ordered + Copy + Owned>(readings: [T?], gaps: Gaps, length: Int) -> Run<T>? {
   records(readings, gaps).last_where(run => run.length >= length)
 }
