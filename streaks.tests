@@ -155,3 +155,22 @@ test "the last run reaches as far as its threshold allows" {
   heat = tracking<Int>(:break_runs, [35, 35, 30, 35])
   expect heat.latest_at(31, 2) == span(35, 2, 0, 1) and heat.latest_at(30, 2) == span(30, 4, 0, 3)
 }
+
+test "a short pattern that's repeated needs no more memory as it goes on" {
+  patterns: List<List<Int?>> = [[7], [7, none], [30, 30, 10], [1, 2, 3, 4, none, 4, 2, 5, 3]]
+  pattern = patterns[each(0..patterns.size)]
+  var heat = Streaks<Int>.new(each(Gaps.all))
+  for at in 0..20_000 {
+    heat.add_quietly(pattern[at % pattern.size])
+    expect heat.past.runs.size + heat.ended.size() + heat.current.size() < 100
+  }
+}
+
+test "an old run that was never a record is remembered, however many lesser ones follow" {
+  var heat = series_a()
+  for at in 0..5000 {
+    heat.add_quietly(if at % 3 == 0 { 20 } else { 33 })
+  }
+
+  expect heat.latest_at(30, 3) == span(30, 3, 5, 7) and heat.latest_at(34, 1) == span(35, 1, 9, 9)
+}

@@ -89,6 +89,20 @@ test "random walks with a few gaps" {
   expect_agreement(readings, gaps, numbers_from(-1, 31))
 }
 
+// These are long enough for the ended runs to be pruned several times. Cooling keeps old runs
+// relevant, and warming makes them useless.
+test "noisy series that warm, cool or do neither" {
+  set_time_limit(120s)
+  trend = each(-1, 0, 1)
+  var rng = random.new(7), readings = List<Int?>()
+  for at in 0..500 {
+    level = 10 + trend * at / 50 + rng.below(6)
+    readings.push(if rng.below(30) == 0 { none } else { some(level) })
+  }
+
+  expect_agreement(readings, each(Gaps.all), numbers_from(0, 25))
+}
+
 // A type's awkward values.
 data Palette<T> {
   levels: List<T>,
