@@ -10,6 +10,7 @@ import ./internal/order { has_order, higher, in_operators }
 import ./internal/past { Past }
 import ./internal/run
 import ./internal/scan { Arrival, length_of, scan, stretch }
+import ./internal/since
 
 // A stretch of readings in a row, with its `level` (its lowest reading), its `length`, and the
 // positions of its `first` and `last` readings.
@@ -21,6 +22,10 @@ pub type News<T: Ordered> = news.News<T>
 
 // One of `first`, `tied(record)`, `broke(record)` and `extended`.
 pub type Outcome<T> = news.Outcome<T>
+
+// A `run` that's going, its `precedent` (the most recent earlier run that was at least as long),
+// and its `wait`: how many positions are between the two, or before the run if it has no precedent.
+pub type Since<T> = since.Since<T>
 
 // These two are only for claims. internal/scan.stet defines the full scan that they come from.
 pub type Scan<T> = scan.Scan<T>
@@ -185,4 +190,11 @@ pub fn Streaks.current_at(self, threshold: T) -> Run<T>? {
 pub fn Streaks.latest_at(self, threshold: T, length: Int) -> Run<T>? {
   if @current.run_at(threshold) is some(going) and going.length >= length { return going }
   @past.latest_at(threshold, length)
+}
+
+// The longest since when? Returns the run that's going at a threshold, if there is one, with its
+// precedent and its wait.
+pub fn Streaks.since_at(self, threshold: T) -> Since<T>? {
+  going = try @current.run_at(threshold)
+  since.compare(going, @past.latest_at(threshold, going.length))
 }

@@ -174,3 +174,52 @@ test "an old run that was never a record is remembered, however many lesser ones
 
   expect heat.latest_at(30, 3) == span(30, 3, 5, 7) and heat.latest_at(34, 1) == span(35, 1, 9, 9)
 }
+
+fn waited(wait: Int, going: Run<Int>, precedent: Run<Int>?) -> Since<Int> {
+  Since { run: going, precedent, wait }
+}
+
+test "one run can have a different precedent at each threshold" {
+  heat = series_a()
+  pair = span(32, 2, 11, 12)
+  expect heat.since_at(34) is none
+  expect heat.since_at(33) == waited(2, span(33, 1, 12, 12), span(35, 1, 9, 9))
+  expect heat.since_at(32) == waited(8, pair, span(32, 2, 1, 2))
+  expect heat.since_at(31) == waited(7, pair, span(31, 4, 0, 3))
+  expect heat.since_at(30) == waited(3, pair, span(30, 3, 5, 7))
+  expect heat.since_at(20) == waited(0, span(20, 13, 0, 12), none)
+}
+
+test "a growing run's precedent moves back, until it takes the record" {
+  var heat = series_a()
+  record = span(31, 4, 0, 3)
+  expect outcome_at(heat.add(30), 30) is none
+  expect heat.since_at(30) == waited(3, span(30, 3, 11, 13), span(30, 3, 5, 7))
+  expect outcome_at(heat.add(30), 30) == :tied(record)
+  expect heat.since_at(30) == waited(7, span(30, 4, 11, 14), record)
+  expect outcome_at(heat.add(30), 30) == :broke(record)
+  expect heat.since_at(30) == waited(11, span(30, 5, 11, 15), none)
+}
+
+test "of equal runs, the latest is the precedent and the earliest is the record" {
+  heat = tracking<Int>(:break_runs, [30, 30, 10, 30, 30, 10, 30, 30, 10, 30, 30])
+  expect heat.since_at(30) == waited(1, span(30, 2, 9, 10), span(30, 2, 6, 7))
+  expect heat.records() == [span(10, 11, 0, 10), span(30, 2, 0, 1)]
+}
+
+const with_gaps: List<Int?> = [30, none, 31, 10, none, 32, 33]
+
+test "a wait counts missing readings, and a precedent can be paused by one" {
+  heat = tracking(:pause_runs, with_gaps)
+  expect heat.since_at(30) == waited(2, span(32, 2, 5, 6), span(30, 2, 0, 2))
+}
+
+test "a missing reading that breaks runs leaves none going, and they're remembered" {
+  var heat = tracking(:break_runs, with_gaps)
+  pair = span(32, 2, 5, 6)
+  expect heat.since_at(30) == waited(5, pair, none)
+  expect heat.since_at(10) == waited(1, pair, span(10, 2, 2, 3))
+
+  heat.add_quietly(none)
+  expect heat.since_at(each(9..=34)) is none and heat.latest_at(30, 2) == pair
+}

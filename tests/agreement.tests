@@ -1,6 +1,6 @@
 // Compares the package with the model, after every reading of a series.
 import random
-import streaks { Gaps, Streaks }
+import streaks { Gaps, Since, Streaks }
 
 import ./model
 
@@ -31,6 +31,13 @@ fn expect_treated_as<T: Ordered + Copy + Owned>(
     for threshold in thresholds {
       expect tracker.longest_at(threshold) == model.longest_at(so_far, gaps, threshold)
       expect tracker.current_at(threshold) == model.current_at(so_far, gaps, threshold)
+
+      since = tracker.since_at(threshold)
+      expect since == model.since_at(so_far, gaps, threshold) and since == quiet.since_at(threshold)
+      if since is some(Since { run, precedent, .. }) {
+        expect (precedent is none) == (tracker.longest_at(threshold) == run)
+        if precedent is some(earlier) { expect earlier.last < run.first }
+      }
 
       about = news.filter(item => item.covers(threshold))
       expect about.size <= 1

@@ -1,6 +1,6 @@
 // A slow, plain version of the package, which looks through all the readings for each question.
 // It knows nothing of NaNs, so give it none in their place.
-import streaks { Gaps, News, Outcome, Run }
+import streaks { Gaps, News, Outcome, Run, Since }
 
 // Every run at or above the threshold, oldest first, and whether the last one is still going.
 fn runs_at<T: Ordered + Copy + Owned>(
@@ -47,6 +47,15 @@ pub fn latest_at<T: Ordered + Copy + Owned>(
 ) -> Run<T>? {
   (runs, _) = runs_at(readings, gaps, threshold)
   runs.last_where(run => run.length >= max(length, 1))
+}
+
+pub fn since_at<T: Ordered + Copy + Owned>(readings: [T?], gaps: Gaps, threshold: T) -> Since<T>? {
+  (runs, is_going) = runs_at(readings, gaps, threshold)
+  if not is_going { return none }
+  run = runs[runs.size - 1]
+  precedent = runs[..runs.size - 1].last_where(earlier => earlier.length >= run.length)
+  between = readings[(precedent?.last else -1) + 1..run.first]
+  Since { run, precedent, wait: between.size }
 }
 
 pub fn highest_for<T: Ordered + Copy + Owned>(readings: [T?], gaps: Gaps, length: Int) -> Run<T>? {
