@@ -8,6 +8,7 @@ import ./internal/current { Current, hides_within }
 import ./internal/news
 import ./internal/order { has_order, higher, in_operators }
 import ./internal/past { Past }
+import ./internal/rare
 import ./internal/run
 import ./internal/scan { Arrival, length_of, scan, stretch }
 import ./internal/since
@@ -26,6 +27,9 @@ pub type Outcome<T> = news.Outcome<T>
 // A `run` that's going, its `precedent` (the most recent earlier run that was at least as long),
 // and its `wait`: how many positions are between the two, or before the run if it has no precedent.
 pub type Since<T> = since.Since<T>
+
+// The same answer, `since`, for each threshold that's `above` one value and `up_to` another.
+pub type Rarity<T: Ordered> = rare.Rarity<T>
 
 // These two are only for claims. internal/scan.stet defines the full scan that they come from.
 pub type Scan<T> = scan.Scan<T>
@@ -197,4 +201,10 @@ pub fn Streaks.latest_at(self, threshold: T, length: Int) -> Run<T>? {
 pub fn Streaks.since_at(self, threshold: T) -> Since<T>? {
   going = try @current.run_at(threshold)
   since.compare(going, @past.latest_at(threshold, going.length))
+}
+
+// What's rare right now? Returns what `since_at` would, for every threshold whose wait is at least
+// this long. Thresholds with the same run and precedent share a band, and the highest comes first.
+pub fn Streaks.rarities(self, least_wait: Int) -> List<Rarity<T>> {
+  rare.rarities(@current.list(), @past.runs, least_wait)
 }

@@ -222,4 +222,52 @@ test "a missing reading that breaks runs leaves none going, and they're remember
 
   heat.add_quietly(none)
   expect heat.since_at(each(9..=34)) is none and heat.latest_at(30, 2) == pair
+  expect heat.rarities(0) == []
+}
+
+fn rarity(above: Int?, up_to: Int, answer: Since<Int>) -> Rarity<Int> {
+  Rarity { since: answer, above, up_to }
+}
+
+test "what's rare comes in bands, and leaving one out widens no other" {
+  heat = series_a()
+  pair = span(32, 2, 11, 12)
+  bands: List<Rarity<Int>> = [
+    rarity(32, 33, waited(2, span(33, 1, 12, 12), span(35, 1, 9, 9))),
+    rarity(31, 32, waited(8, pair, span(32, 2, 1, 2))),
+    rarity(30, 31, waited(7, pair, span(31, 4, 0, 3))),
+    rarity(20, 30, waited(3, pair, span(30, 3, 5, 7))),
+    rarity(none, 20, waited(0, span(20, 13, 0, 12), none)),
+  ]
+
+  expect heat.rarities(each(0, -1, Int.min_value())) == bands
+  expect heat.rarities(7) == bands[1..3] and heat.rarities(8) == bands[1..2]
+  expect heat.rarities(each(9, Int.max_value())) == []
+}
+
+test "a part of a run is a precedent only at the thresholds where it has ended" {
+  expect tracking<Int>(:break_runs, [35, 35, 30, 35]).rarities(0) == [
+    rarity(30, 35, waited(1, span(35, 1, 3, 3), span(35, 2, 0, 1))),
+    rarity(none, 30, waited(0, span(30, 4, 0, 3), none)),
+  ]
+}
+
+test "a missing reading that pauses runs changes no answer to the three questions" {
+  before = tracking(:pause_runs, with_gaps)
+  var after = copy before
+  after.add_quietly(none)
+  for number in 0..=7 {
+    expect after.rarities(number) == before.rarities(number)
+    for threshold in 9..=34 {
+      expect after.since_at(threshold) == before.since_at(threshold)
+      expect after.latest_at(threshold, number) == before.latest_at(threshold, number)
+    }
+  }
+}
+
+test "a NaN threshold has no answer to the three questions" {
+  nan = 0.0 / 0.0
+  heat = tracking<F64>(:break_runs, [35.0, 35.0, 30.0, 35.0])
+  expect heat.latest_at(nan, 1) is none and heat.since_at(nan) is none
+  expect heat.rarities(0).map(band => band.covers(nan)) == [false, false]
 }

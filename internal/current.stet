@@ -68,6 +68,9 @@ pub fn Current.run_at(self, threshold: T) -> Run<T>? {
   @run_from(try @starts.get(@count_below(threshold)))
 }
 
+// The runs, from the lowest level to the highest.
+pub fn Current.list(self) -> List<Run<T>> { @starts.map(start => @run_from(start)) }
+
 // The level of the highest run that has at least this many readings.
 pub fn Current.highest_level(self, length: Int) -> T? {
   claim every threshold: T {

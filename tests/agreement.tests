@@ -28,6 +28,11 @@ fn expect_treated_as<T: Ordered + Copy + Owned>(
 
     // This compares the ends of each band, so it doesn't rely on `covers` as the loop below does.
     expect news == model.news(so_far, gaps)
+    expect tracker.rarities(0) == model.rarities(so_far, gaps, 0)
+    least_wait = 1 + position % 3
+    rare = quiet.rarities(least_wait)
+    expect rare == model.rarities(so_far, gaps, least_wait)
+
     for threshold in thresholds {
       expect tracker.longest_at(threshold) == model.longest_at(so_far, gaps, threshold)
       expect tracker.current_at(threshold) == model.current_at(so_far, gaps, threshold)
@@ -37,6 +42,13 @@ fn expect_treated_as<T: Ordered + Copy + Owned>(
       if since is some(Since { run, precedent, .. }) {
         expect (precedent is none) == (tracker.longest_at(threshold) == run)
         if precedent is some(earlier) { expect earlier.last < run.first }
+      }
+
+      answers = rare.filter(band => band.covers(threshold)).map(band => band.since)
+      if since is some(answer) and answer.wait >= least_wait {
+        expect answers == [answer]
+      } else {
+        expect answers.is_empty()
       }
 
       about = news.filter(item => item.covers(threshold))

@@ -1,6 +1,6 @@
 // A slow, plain version of the package, which looks through all the readings for each question.
 // It knows nothing of NaNs, so give it none in their place.
-import streaks { Gaps, News, Outcome, Run, Since }
+import streaks { Gaps, News, Outcome, Rarity, Run, Since }
 
 // Every run at or above the threshold, oldest first, and whether the last one is still going.
 fn runs_at<T: Ordered + Copy + Owned>(
@@ -102,6 +102,28 @@ pub fn news<T: Ordered + Copy + Owned>(readings: [T?], gaps: Gaps) -> List<News<
   }
 
   bands
+}
+
+// As with the news, each distinct reading tops one band, which joins the band above it if they say
+// the same. Only then are the short waits left out.
+pub fn rarities<T: Ordered + Copy + Owned>(
+  readings: [T?],
+  gaps: Gaps,
+  least_wait: Int,
+) -> List<Rarity<T>> {
+  levels = distinct_levels(readings)
+  var bands = List<Rarity<T>>()
+  for at, up_to in reverse levels {
+    since = since_at(readings, gaps, up_to) else continue
+    above = copy levels.get(at - 1)
+    if edit bands.last() is some(band) and band.since == since {
+      band.above = above
+    } else {
+      bands.push(Rarity { since, above, up_to })
+    }
+  }
+
+  bands.filter(band => band.since.wait >= least_wait)
 }
 
 fn distinct_levels<T: Ordered + Copy + Owned>(readings: [T?]) -> List<T> {
