@@ -1,8 +1,19 @@
 // Times the package on long series of several shapes. Its argument is the number of readings.
+import math { tau }
 import random
 import streaks { Streaks }
 
-type Shape = noise | walk | constant | falling | rising | spikes | widening | two_climbs
+type Shape =
+  | noise
+  | walk
+  | constant
+  | falling
+  | rising
+  | spikes
+  | widening
+  | two_climbs
+  | echo
+  | spikes_then_climb
 
 fn series(shape: Shape, size: Size) -> List<Int> {
   var rng = random.new(1), height = 0
@@ -26,6 +37,10 @@ fn series(shape: Shape, size: Size) -> List<Int> {
     } else {
       at / 2 * 2
     }
+    // Every run of the second climb has its own precedent in the first, which was a little higher.
+    :echo => if at < half { 2 * at + 1 } else { 2 * (at - half) }
+    // Every spike could still be an answer, and is high enough for each run of the climb.
+    :spikes_then_climb => if at >= half { at } else if at % 2 == 0 { 2 * size - at } else { -at }
   })
 }
 
@@ -34,7 +49,32 @@ fn time_loading(readings: [Int]) -> Text {
   start = Clock.monotonic()
   for reading in readings { tracker.add_quietly(reading) }
   records = tracker.records().size
-  "{records} records in {(Clock.monotonic() - start).ms()} ms"
+  "{records} records in {(Clock.monotonic() - start).ms()} ms; {time_asking(tracker)}"
+}
+
+// No run is as high as the first question asks, so that one looks through all the past.
+fn time_asking(tracker: Streaks<Int>) -> Text {
+  start = Clock.monotonic()
+  latest = tracker.latest_at(Int.max_value(), 1)?.length else 0
+  wait = tracker.since_at(Int.min_value())?.wait else 0
+  bands = tracker.rarities(0).size
+  "length {latest}, wait {wait} and {bands} bands in {(Clock.monotonic() - start).ms()} ms"
+}
+
+// Asks what's rare after each day of a century. The highs follow the seasons, with weather that
+// lasts a few days, and they aren't rounded, so that far more runs have to be kept.
+fn time_century(degrees_warmer: F64) -> Text {
+  days = 36_525
+  var highs = Streaks<F64>.new(:pause_runs), rng = random.new(1), weather = 0.0, bands = 0
+  start = Clock.monotonic()
+  for day in 0..days {
+    weather = 0.7 * weather + 10.0 * (rng.float() - 0.5)
+    climate = 15.0 + degrees_warmer * F64(day) / F64(days)
+    highs.add_quietly(climate + 10.0 * (tau * F64(day) / 365.25).sin() + weather)
+    bands += highs.rarities(0).size
+  }
+
+  "{bands} bands in {(Clock.monotonic() - start).ms()} ms"
 }
 
 // While a series climbs, one reading can extend or tie every record, and the news is quadratic. So
@@ -56,6 +96,10 @@ fn main() -> u8 {
   for shape in Shape.all {
     readings = series(shape, size)
     Console.print("{shape.name}: {time_loading(readings)}; {time_reporting(readings)}")
+  }
+
+  for change in [0.0, 3.0, -3.0] {
+    Console.print("a century that warms by {change}: {time_century(change)}")
   }
 
   0
