@@ -10,8 +10,12 @@ pub type Past<T: Ordered + Copy + Owned> {
   survivors: Size,  // How many runs were left after the last pruning.
 }
 
-// Pruning has a cost of its own, so a short list is given this many more runs before the next one.
-const slack = 64
+// The list is only pruned once it's this many times as long, so a run's share of that work is
+// logarithmic. With 2, noisy readings take twice as long to load.
+const growth = 4
+
+// A short list is given this many more runs before it's pruned again.
+const slack = 32
 
 pub fn Past.new() -> Past<T> { Past { runs: [], survivors: 0 } }
 
@@ -19,10 +23,9 @@ pub fn Past.latest_at(self, threshold: T, length: Int) -> Run<T>? {
   @runs.last_where(run => run.length >= length and is_at_least(run.level, threshold))
 }
 
-// The list is only pruned once it has doubled, so a run's share of that work is logarithmic.
 internal fn Past.add(edit self, take run: Run<T>) {
   @runs.push(run)
-  if @runs.size >= 2 * @survivors + slack { @prune() }
+  if @runs.size >= growth * @survivors + slack { @prune() }
 }
 
 // Drops each run that can never be an answer again, since a later one is as high and as long.
