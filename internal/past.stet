@@ -17,10 +17,15 @@ const growth = 4
 // A short list is given this many more runs before it's pruned again.
 const slack = 32
 
+// Whether a run is high enough and long enough.
+pub fn qualifies<T: Ordered>(run: Run<T>, threshold: T, length: Int) -> Bool {
+  run.length >= length and is_at_least(run.level, threshold)
+}
+
 pub fn Past.new() -> Past<T> { Past { runs: [], survivors: 0 } }
 
 pub fn Past.latest_at(self, threshold: T, length: Int) -> Run<T>? {
-  @runs.last_where(run => run.length >= length and is_at_least(run.level, threshold))
+  @runs.last_where(run => qualifies(run, threshold, length))
 }
 
 internal fn Past.add(edit self, take run: Run<T>) {

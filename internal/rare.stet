@@ -3,6 +3,7 @@
 // Looking through all the past for each run that's going would take quadratic time. So those runs
 // are halved again and again, and each half is given only the earlier runs that could matter to it.
 import ./order { is_at_least }
+import ./past { qualifies }
 import ./run { Run }
 import ./since { Since, compare }
 
@@ -29,8 +30,9 @@ pub fn rarities<T: Ordered + Copy + Owned>(
   earlier: [Run<T>],
   least_wait: Int,
 ) -> List<Rarity<T>> {
+  if going.is_empty() { return [] }
   var search = Search<T> { least_wait, floor: none, bands: [] }
-  if not going.is_empty() { search.visit(going, 0, going.size, earlier) }
+  search.visit(going, 0, going.size, rivals_of(going, 0, going.size, earlier))
 
   var bands = take search.bands
   bands.reverse()
@@ -41,27 +43,30 @@ pub fn rarities<T: Ordered + Copy + Owned>(
 type Search<T: Ordered + Copy + Owned> { least_wait: Int, floor: T?, bands: List<Rarity<T>> }
 
 // Adds the bands of the runs that are going, from `start` up to but not including `end`.
-fn Search.visit(edit self, going: [Run<T>], start: Int, end: Int, earlier: [Run<T>]) {
-  rivals = rivals_of(going[start], going[end - 1], @floor, earlier)
+fn Search.visit(edit self, going: [Run<T>], start: Int, end: Int, take rivals: List<Run<T>>) {
   if end - start == 1 { return @divide(going[start], rivals) }
 
+  // The whole group's list is freed first, or there would be one for each level of the recursion.
   middle = start + (end - start) / 2
-  @visit(going, start, middle, rivals)
+  lower_rivals = rivals_of(going, start, middle, rivals)
+  rivals = rivals_of(going, middle, end, rivals)
+  @visit(going, start, middle, lower_rivals)
   @visit(going, middle, end, rivals)
 }
 
-// The earlier runs that could be a precedent above a floor, for the runs from the longest to the
-// highest. At most one of them is as high and as long as all of those. Each of the others has its
-// level or its length among theirs, so it goes to no more than two groups of any one size.
+// The earlier runs that could be a precedent for a group of those that are going. At most one is as
+// high and as long as the whole group. Each of the others has its level or its length among the
+// group's, so it goes to no more than two groups at each level of the recursion.
 fn rivals_of<T: Ordered + Copy + Owned>(
-  longest: Run<T>,
-  highest: Run<T>,
-  floor: T?,
+  going: [Run<T>],
+  start: Int,
+  end: Int,
   earlier: [Run<T>],
 ) -> List<Run<T>> {
-  oldest = earlier.find_last_where(
-    run => run.length >= longest.length and is_at_least(run.level, highest.level)
-  ) else 0
+  longest = going[start]
+  highest = going[end - 1]
+  floor = going.get(start - 1)?.level
+  oldest = earlier.find_last_where(run => qualifies(run, highest.level, longest.length)) else 0
   earlier[oldest..].filter(run => run.length >= highest.length and is_above(run.level, floor))
 }
 
