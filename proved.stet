@@ -152,6 +152,8 @@ fn use_everything<T: Ordered + Copy + Owned>(
   _ = tracker.current_at(threshold)
   _ = tracker.highest_for(length)
   _ = tracker.records()
+  _ = tracker.latest_at(threshold, length)
+  _ = tracker.since_at(threshold)
 
   var quiet = copy tracker
   quiet.add_quietly(reading)

@@ -10,7 +10,7 @@ import ./internal/order { has_order, higher, in_operators }
 import ./internal/past { Past }
 import ./internal/rare
 import ./internal/run
-import ./internal/scan { Arrival, length_of, scan, stretch }
+import ./internal/scan { Arrival, last_ended, length_of, scan, stretch }
 import ./internal/since
 
 // A stretch of readings in a row, with its `level` (its lowest reading), its `length`, and the
@@ -56,9 +56,28 @@ pub type Streaks<T: Ordered + Copy + Owned> {
     identical(@current.at(threshold), found.going)
       and hides_within(@ended.at(threshold), found.finished, length_of(found.going))
   }
+  claim @current.size() + @past.runs.size <= @current.readings
+  // The past also has parts of the run that's going, but those are all shorter than it.
+  claim every threshold: T {
+    every length: Int {
+      if not (@current.at(threshold) is some(going) and going.length > length) {
+        identical(@past.at(threshold, length), last_ended(@history, @gaps, threshold, length))
+      }
+    }
+  }
 
 // What a full scan of every reading so far would find for a threshold.
 pub spec fn Streaks.scan(self, threshold: T) -> Scan<T> { scan(@history, @gaps, threshold) }
+
+// The most recent run with at least this many readings that a full scan would see end.
+pub spec fn Streaks.last_ended(self, threshold: T, length: Int) -> Stretch<T>? {
+  last_ended(@history, @gaps, threshold, length)
+}
+
+// The precedent that a full scan would find for the run that's going.
+pub spec fn Streaks.precedent(self, threshold: T) -> Stretch<T>? {
+  @last_ended(threshold, length_of(@scan(threshold).going))
+}
 
 pub fn Streaks.new(gaps: Gaps) -> Streaks<T> {
   claim result.gaps == gaps and result.history.is_empty()
@@ -192,6 +211,15 @@ pub fn Streaks.current_at(self, threshold: T) -> Run<T>? {
 // When did it last happen? Returns the most recent run at or above a threshold that has at least
 // this many readings. It may still be going.
 pub fn Streaks.latest_at(self, threshold: T, length: Int) -> Run<T>? {
+  claim identical(
+    stretch(result),
+    if length_of(@scan(threshold).going) >= max(length, 1) {
+      @scan(threshold).going
+    } else {
+      @last_ended(threshold, length)
+    },
+  )
+
   if @current.run_at(threshold) is some(going) and going.length >= length { return going }
   @past.latest_at(threshold, length)
 }
@@ -199,6 +227,9 @@ pub fn Streaks.latest_at(self, threshold: T, length: Int) -> Run<T>? {
 // The longest since when? Returns the run that's going at a threshold, if there is one, with its
 // precedent and its wait.
 pub fn Streaks.since_at(self, threshold: T) -> Since<T>? {
+  claim (result is none) == (@scan(threshold).going is none)
+  claim if result is some(answer) { answer.is_of(@scan(threshold).going, @precedent(threshold)) }
+
   going = try @current.run_at(threshold)
   since.compare(going, @past.latest_at(threshold, going.length))
 }

@@ -50,6 +50,27 @@ pub spec fn hides_within<T: Copy>(now: Stretch<T>?, before: Stretch<T>?, limit: 
   identical(now, before) or length_of(before) < length_of(now) < limit
 }
 
+// How the past changes for one threshold and length. Where the run carries on, the past only gains
+// parts of it.
+pub spec fn is_retired<T: Copy>(
+  now: Stretch<T>?,
+  before: Stretch<T>?,
+  going: Stretch<T>?,
+  length: Int,
+  carries_on: Bool,
+) -> Bool {
+  if going is some(run) and run.length >= length {
+    carries_on or identical(now, going)
+  } else {
+    identical(now, before)
+  }
+}
+
+// How many runs a value would continue.
+pub spec fn Current.count_up_to(self, value: T?) -> Int {
+  @starts.find_where(start => not reaches(value, start.level)) else @starts.size
+}
+
 pub fn Current.new() -> Current<T> {
   claim result.size() == 0 and result.readings == 0
   claim every threshold: T { result.at(threshold) is none }
@@ -100,6 +121,7 @@ pub fn Current.level_below(self, threshold: T) -> T? {
 pub fn Current.add(edit self, value: T, position: Int, edit board: Board<T>) {
   require has_order(value), @size() + board.size() <= max_size
   claim @readings == old @readings + 1
+  claim @size() <= (old self).count_up_to(value) + 1
   claim @size() + board.size() <= (old self).size() + (old board).size() + 1
   claim every threshold: T {
     if at_least(value, threshold) {
@@ -185,7 +207,35 @@ pub fn Current.offer_all(self, edit board: Board<T>) {
 
 // Adds the runs that a value would end to the past. With no value, that's all of them.
 pub fn Current.retire_above(self, value: T?, edit past: Past<T>) {
-  for start in reverse @starts {
+  require @size() + past.runs.size <= max_size
+  claim past.runs.size <= old past.runs.size + @size() - @count_up_to(value)
+  claim every threshold: T {
+    every length: Int {
+      is_retired(
+        past.at(threshold, length),
+        (old past).at(threshold, length),
+        @at(threshold),
+        length,
+        reaches(value, threshold),
+      )
+    }
+  }
+
+  for at, start in reverse @starts {
+    invariant past.runs.size + at <= old past.runs.size + @size()
+    invariant every i in at..@starts.size { not reaches(value, @starts[i].level) }
+    invariant every threshold: T {
+      every length: Int {
+        is_retired(
+          past.at(threshold, length),
+          (old past).at(threshold, length),
+          @at(threshold),
+          length,
+          at > 0 and at_least(@starts[at - 1].level, threshold),
+        )
+      }
+    }
+
     if value is some(floor) and is_at_least(floor, start.level) { return }
     past.add(@run_from(start))
   }

@@ -20,7 +20,7 @@ pub spec fn scan<T: Ordered + Copy>(history: [Arrival<T>], gaps: Gaps, threshold
   claim if result.finished is some(run) { run.length > 0 and run.last < history.size }
   claim if result.going is some(run) {
     run.length > 0
-      and run.first <= run.last < history.size
+      and 0 <= run.first <= run.last < history.size
       and if result.finished is some(earlier) { earlier.last < run.first }
   }
 
@@ -36,6 +36,30 @@ pub spec fn scan<T: Ordered + Copy>(history: [Arrival<T>], gaps: Gaps, threshold
     }
   } else {
     if gaps == :pause_runs { before } else { stopped }
+  }
+}
+
+// The most recent run that the scan has seen end, of those with at least this many readings.
+pub spec fn last_ended<T: Ordered + Copy>(
+  history: [Arrival<T>],
+  gaps: Gaps,
+  threshold: T,
+  length: Int,
+) -> Stretch<T>? {
+  claim if result is some(run) {
+    run.length >= length
+      and 0 <= run.last < history.size
+      and if scan(history, gaps, threshold).going is some(going) { run.last < going.first }
+  }
+
+  if history.is_empty() { return none }
+  earlier = history[..history.size - 1]
+  if scan(earlier, gaps, threshold).going is some(run)
+      and run.length >= length
+      and scan(history, gaps, threshold).going is none {
+    run
+  } else {
+    last_ended(earlier, gaps, threshold, length)
   }
 }
 
