@@ -152,12 +152,19 @@ fn use_everything<T: Ordered + Copy + Owned>(
   _ = tracker.current_at(threshold)
   _ = tracker.highest_for(length)
   _ = tracker.records()
-  _ = tracker.latest_at(threshold, length)
-  _ = tracker.since_at(threshold)
 
   var quiet = copy tracker
   quiet.add_quietly(reading)
   for news in tracker.add(reading) { _ = news.covers(threshold) }
+}
+
+// Nor does any of the three questions. The recursion in `rarities` counts down from 56.
+fn ask_everything<T: Ordered + Copy + Owned>(tracker: Streaks<T>, threshold: T, number: Int) {
+  claim never panics except ["deep recursion"]
+
+  _ = tracker.latest_at(threshold, number)
+  _ = tracker.since_at(threshold)
+  for band in tracker.rarities(number) { _ = band.covers(threshold) }
 }
 
 // A generic function is only proved for the types that it's called with.
@@ -170,6 +177,7 @@ fn prove_for<T: Ordered + Copy + Owned>(
 ) {
   var used = copy tracker, missed = copy tracker, told = copy tracker
   _ = hear_the_news(edit told, reading, threshold)
+  ask_everything(tracker, threshold, length)
   if tracker.arrivals < max_arrivals { use_everything(edit used, reading, threshold, length) }
   if not (reading is some(value) and value == value) {
     _ = miss_a_reading(edit missed, reading, is_quiet, threshold, length)

@@ -10,7 +10,7 @@ import ./internal/order { has_order, higher, in_operators }
 import ./internal/past { Past }
 import ./internal/rare
 import ./internal/run
-import ./internal/scan { Arrival, last_ended, length_of, scan, stretch }
+import ./internal/scan { Arrival, has_waited, last_ended, length_of, scan, stretch }
 import ./internal/since
 
 // A stretch of readings in a row, with its `level` (its lowest reading), its `length`, and the
@@ -237,5 +237,19 @@ pub fn Streaks.since_at(self, threshold: T) -> Since<T>? {
 // What's rare right now? Returns what `since_at` would, for every threshold whose wait is at least
 // this long. Thresholds with the same run and precedent share a band, and the highest comes first.
 pub fn Streaks.rarities(self, least_wait: Int) -> List<Rarity<T>> {
-  rare.rarities(@current.list(), @past.runs, least_wait)
+  claim every threshold: T {
+    has_waited(@scan(threshold).going, @precedent(threshold), least_wait)
+      == any band in result { band.covers(threshold) }
+  }
+
+  // A band has all the thresholds with its run and its precedent, and no others.
+  claim every threshold: T {
+    every band in result {
+      band.covers(threshold) == band.since.is_of(@scan(threshold).going, @precedent(threshold))
+    }
+  }
+
+  claim rare.descends(result) and every band in result { band.covers(band.up_to) }
+
+  rare.rarities(@current, @past, least_wait)
 }

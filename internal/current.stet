@@ -1,7 +1,7 @@
 // The runs that are still going, for every threshold at once.
-import ./board { Board }
+import ./board { Board, first_at, is_staircase }
 import ./order { at_least, has_order, is_among, is_at_least, is_below, is_nan }
-import ./past { Past }
+import ./past { Past, is_sound }
 import ./run { Run }
 import ./scan { Stretch, grown, length_of, longer, reaches, stretch }
 import ./tree_list { max_size }
@@ -18,6 +18,7 @@ pub type Current<T: Ordered + Copy + Owned> {
   last: Int,                    // The position of the latest one.
 }
   claim are_nested(@starts, @readings)
+  claim every start in @starts { start.first >= 0 and @last >= 0 }
 
 spec fn are_nested<T: Ordered>(starts: [Start<T>], readings: Int) -> Bool {
   readings >= 0 and every j in 0..starts.size {
@@ -90,7 +91,12 @@ pub fn Current.run_at(self, threshold: T) -> Run<T>? {
 }
 
 // The runs, from the lowest level to the highest.
-pub fn Current.list(self) -> List<Run<T>> { @starts.map(start => @run_from(start)) }
+pub fn Current.list(self) -> List<Run<T>> {
+  claim is_staircase(result) and every run in result { is_sound(run) }
+  claim every threshold: T { identical(first_at(result, threshold), @at(threshold)) }
+
+  @starts.map(start => @run_from(start))
+}
 
 // The level of the highest run that has at least this many readings.
 pub fn Current.highest_level(self, length: Int) -> T? {
@@ -119,7 +125,7 @@ pub fn Current.level_below(self, threshold: T) -> T? {
 
 // Continues the runs at or below the value, and ends the others, which are offered to the board.
 pub fn Current.add(edit self, value: T, position: Int, edit board: Board<T>) {
-  require has_order(value), @size() + board.size() <= max_size
+  require has_order(value), position >= 0, @size() + board.size() <= max_size
   claim @readings == old @readings + 1
   claim @size() <= (old self).count_up_to(value) + 1
   claim @size() + board.size() <= (old self).size() + (old board).size() + 1

@@ -11,7 +11,12 @@ pub type Past<T: Ordered + Copy + Owned> {
   pub readonly runs: List<Run<T>>,
   survivors: Size,  // How many runs were left after the last pruning.
 }
-  claim every run in @runs { run.length > 0 and not is_nan(run.level) }
+  claim every run in @runs { is_sound(run) }
+
+// Whether a run can go on a board, and a wait can be counted from it without overflow.
+pub spec fn is_sound<T: Ordered>(run: Run<T>) -> Bool {
+  run.length > 0 and not is_nan(run.level) and run.first >= 0 and run.last >= 0
+}
 
 // The last of these runs that's high enough and long enough.
 pub spec fn last_at<T: Ordered + Copy>(runs: [Run<T>], threshold: T, length: Int) -> Stretch<T>? {
@@ -78,7 +83,7 @@ pub fn Past.latest_at(self, threshold: T, length: Int) -> Run<T>? {
 }
 
 internal fn Past.add(edit self, run: Run<T>) {
-  proved require run.length > 0 and not is_nan(run.level)
+  proved require is_sound(run)
   proved require @runs.size < max_size
   claim @runs.size <= old @runs.size + 1
   claim every threshold: T {
@@ -103,8 +108,8 @@ internal fn Past.add(edit self, run: Run<T>) {
 
 // Drops each run that can never be an answer again, since a later one is as high and as long.
 fn pruned<T: Ordered + Copy + Owned>(runs: [Run<T>]) -> List<Run<T>> {
-  proved require every run in runs { run.length > 0 and not is_nan(run.level) }
-  claim every run in result { run.length > 0 and not is_nan(run.level) }
+  proved require every run in runs { is_sound(run) }
+  claim every run in result { is_sound(run) }
   claim result.size <= runs.size
   claim every threshold: T {
     every length: Int {
@@ -115,7 +120,7 @@ fn pruned<T: Ordered + Copy + Owned>(runs: [Run<T>]) -> List<Run<T>> {
   var later = Board<T>.new(), kept = List<Run<T>>()
   for at, run in reverse runs {
     invariant later.size() <= kept.size <= runs.size - at
-    invariant every other in kept { other.length > 0 and not is_nan(other.level) }
+    invariant every other in kept { is_sound(other) }
     invariant every threshold: T {
       every length: Int {
         found = last_at(kept.reversed(), threshold, length)

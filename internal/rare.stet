@@ -2,9 +2,12 @@
 //
 // Looking through all the past for each run that's going would take quadratic time. So those runs
 // are halved again and again, and each half is given only the earlier runs that could matter to it.
-import ./order { is_at_least }
-import ./past { qualifies }
+import ./board { first_at, is_staircase }
+import ./current { Current }
+import ./order { at_least, is_at_least, is_below, is_nan }
+import ./past { Past, is_sound, last_at, newer_runs_come_first, qualifies }
 import ./run { Run }
+import ./scan { Stretch, has_waited, length_of, reaches, stretch }
 import ./since { Since, compare }
 
 // The answer to "the longest since when?" for each threshold in a band.
@@ -23,16 +26,108 @@ fn is_above<T: Ordered>(level: T, floor: T?) -> Bool {
   not (floor is some(value) and is_at_least(value, level))
 }
 
-// The bands that have waited long enough, from the highest to the lowest. The runs that are going
-// have to be in order of level, and the earlier ones in the order that they ended.
-pub fn rarities<T: Ordered + Copy + Owned>(
+spec fn precedent_at<T: Ordered + Copy>(
   going: [Run<T>],
   earlier: [Run<T>],
+  threshold: T,
+) -> Stretch<T>? {
+  last_at(earlier, threshold, length_of(first_at(going, threshold)))
+}
+
+// Whether the band has some threshold, and its floor isn't a NaN.
+spec fn Rarity.is_proper(self) -> Bool {
+  not is_nan(@up_to) and if @above is some(floor) { is_below(floor, @up_to) }
+}
+
+// Whether no band is empty, and each is wholly below those before it.
+pub spec fn descends<T: Ordered + Copy>(bands: [Rarity<T>]) -> Bool {
+  every j in 0..bands.size {
+    bands[j].is_proper() and every i in 0..j { reaches(bands[i].above, bands[j].up_to) }
+  }
+}
+
+// Whether the band has all the thresholds that have its answer, and no others.
+spec fn Rarity.is_exact<T: Ordered + Copy>(self, going: [Run<T>], earlier: [Run<T>]) -> Bool {
+  every threshold: T {
+    @covers(threshold)
+      == @since.is_of(first_at(going, threshold), precedent_at(going, earlier, threshold))
+  }
+}
+
+// Whether a threshold's run is one of those from `start` up to but not including `end`.
+spec fn is_in_group<T: Ordered>(threshold: T, going: [Run<T>], start: Int, end: Int) -> Bool {
+  0 <= start < end <= going.size
+    and at_least(going[end - 1].level, threshold)
+    and (start == 0 or not at_least(going[start - 1].level, threshold))
+}
+
+// Whether a group can be given these rivals in place of all the earlier runs.
+spec fn stand_in_for<T: Ordered + Copy>(
+  rivals: [Run<T>],
+  earlier: [Run<T>],
+  going: [Run<T>],
+  start: Int,
+  end: Int,
+) -> Bool {
+  opaque
+
+  0 <= start < end <= going.size and every threshold: T {
+    every length: Int {
+      if is_in_group(threshold, going, start, end)
+          and going[end - 1].length <= length <= going[start].length {
+        identical(last_at(rivals, threshold, length), last_at(earlier, threshold, length))
+      }
+    }
+  }
+}
+
+// A part of a group can choose its rivals from the group's.
+proof fn parts_need_no_more<T: Ordered + Copy>(
+  fewer: [Run<T>],
+  rivals: [Run<T>],
+  earlier: [Run<T>],
+  going: [Run<T>],
+  start: Int,
+  end: Int,
+  part_start: Int,
+  part_end: Int,
+) {
+  require is_staircase(going), 0 <= start <= part_start < part_end <= end <= going.size
+  require stand_in_for(rivals, earlier, going, start, end)
+  require stand_in_for(fewer, rivals, going, part_start, part_end)
+  claim stand_in_for(fewer, earlier, going, part_start, part_end)
+
+  // These keep the proof short for a user's list or wide record.
+  prove going[end - 1].length <= going[part_end - 1].length
+    and going[part_start].length <= going[start].length
+  prove every threshold: T {
+    if is_in_group(threshold, going, part_start, part_end) {
+      is_in_group(threshold, going, start, end)
+    }
+  }
+}
+
+// The bands that have waited long enough, from the highest to the lowest.
+pub fn rarities<T: Ordered + Copy + Owned>(
+  current: Current<T>,
+  past: Past<T>,
   least_wait: Int,
 ) -> List<Rarity<T>> {
+  claim descends(result)
+  claim every band in result { band.since.wait >= least_wait }
+  claim every threshold: T {
+    run = current.at(threshold)
+    precedent = past.at(threshold, length_of(run))
+    (every band in result { band.covers(threshold) == band.since.is_of(run, precedent) })
+      and if has_waited(run, precedent, least_wait) {
+        any band in result { band.covers(threshold) }
+      }
+  }
+
+  going = current.list()
   if going.is_empty() { return [] }
-  var search = Search<T> { least_wait, floor: none, bands: [] }
-  search.visit(going, 0, going.size, rivals_of(going, 0, going.size, earlier))
+  var search = Search<T> { going, earlier: past.runs, least_wait, floor: none, bands: [] }
+  search.visit(0, going.size, rivals_of(going, 0, going.size, past.runs), max_halvings)
 
   var bands = take search.bands
   bands.reverse()
@@ -40,18 +135,64 @@ pub fn rarities<T: Ordered + Copy + Owned>(
 }
 
 // The search works upward. It has found the bands for the thresholds up to its floor.
-type Search<T: Ordered + Copy + Owned> { least_wait: Int, floor: T?, bands: List<Rarity<T>> }
+type Search<T: Ordered + Copy + Owned> {
+  going: [Run<T>],
+  earlier: [Run<T>],
+  least_wait: Int,
+  floor: T?,
+  bands: List<Rarity<T>>,
+}
+  claim if @floor is some(level) { not is_nan(level) }
+  claim every band in @bands { band.is_proper() and reaches(@floor, band.up_to) }
+  claim every band in @bands {
+    band.since.wait >= @least_wait and band.is_exact(@going, @earlier)
+  }
+  claim every j in 0..@bands.size {
+    every i in 0..j { reaches(@bands[j].above, @bands[i].up_to) }
+  }
+  claim every threshold: T {
+    if reaches(@floor, threshold)
+        and has_waited(
+          first_at(@going, threshold),
+          precedent_at(@going, @earlier, threshold),
+          @least_wait,
+        ) {
+      any band in @bands { band.covers(threshold) }
+    }
+  }
+
+// The recursion counts down from this, which is enough for any list. That shows it fits the stack.
+const max_halvings = 56
+
+type Halvings = Int where 0 <= it <= max_halvings
 
 // Adds the bands of the runs that are going, from `start` up to but not including `end`.
-fn Search.visit(edit self, going: [Run<T>], start: Int, end: Int, take rivals: List<Run<T>>) {
-  if end - start == 1 { return @divide(going[start], rivals) }
+fn Search.visit(edit self, start: Int, end: Int, take rivals: List<Run<T>>, halvings: Halvings) {
+  proved require is_staircase(@going), every run in @going { is_sound(run) }
+  proved require 0 <= start < end <= @going.size, end - start <= 1 << halvings
+  proved require identical(@floor, @going.get(start - 1)?.level)
+  proved require every rival in rivals {
+    rival.length >= @going[end - 1].length and is_sound(rival)
+  }
+
+  proved require stand_in_for(rivals, @earlier, @going, start, end)
+  decreases halvings
+  claim identical(@going, old @going)
+    and identical(@earlier, old @earlier)
+    and @least_wait == old @least_wait
+  claim identical(@floor, @going.get(end - 1)?.level)
+
+  if end - start == 1 { return @divide(start, rivals) }
 
   // The whole group's list is freed first, or there would be one for each level of the recursion.
   middle = start + (end - start) / 2
-  lower_rivals = rivals_of(going, start, middle, rivals)
-  rivals = rivals_of(going, middle, end, rivals)
-  @visit(going, start, middle, lower_rivals)
-  @visit(going, middle, end, rivals)
+  spec all = rivals
+  lower_rivals = rivals_of(@going, start, middle, rivals)
+  rivals = rivals_of(@going, middle, end, rivals)
+  proof parts_need_no_more(lower_rivals, all, @earlier, @going, start, end, start, middle)
+  proof parts_need_no_more(rivals, all, @earlier, @going, start, end, middle, end)
+  @visit(start, middle, lower_rivals, halvings - 1)
+  @visit(middle, end, rivals, halvings - 1)
 }
 
 // The earlier runs that could be a precedent for a group of those that are going. At most one is as
@@ -63,16 +204,104 @@ fn rivals_of<T: Ordered + Copy + Owned>(
   end: Int,
   earlier: [Run<T>],
 ) -> List<Run<T>> {
-  longest = going[start]
+  proved require is_staircase(going), 0 <= start < end <= going.size
+  proved require every run in earlier { is_sound(run) }
+  claim every rival in result { rival.length >= going[end - 1].length and is_sound(rival) }
+
+  claim stand_in_for(result, earlier, going, start, end)
+
   highest = going[end - 1]
-  floor = going.get(start - 1)?.level
-  oldest = earlier.find_last_where(run => qualifies(run, highest.level, longest.length)) else 0
-  earlier[oldest..].filter(run => run.length >= highest.length and is_above(run.level, floor))
+  oldest = count_hidden(earlier, highest.level, going[start].length)
+  runs_above(earlier[oldest..], going.get(start - 1)?.level, highest.length)
+}
+
+// How many runs come before the last one that's this high and this long. It hides them from any
+// question that asks for no more than that.
+fn count_hidden<T: Ordered + Copy>(runs: [Run<T>], level: T, longest: Int) -> Int {
+  claim 0 <= result <= runs.size
+  claim every threshold: T {
+    every length: Int {
+      if at_least(level, threshold) and length <= longest {
+        identical(last_at(runs[result..], threshold, length), last_at(runs, threshold, length))
+      }
+    }
+  } by {
+    newer_runs_come_first(runs, result, threshold, length)
+    newer_runs_come_first(runs[result..], min(1, runs.size), threshold, length)
+  }
+
+  runs.find_last_where(run => qualifies(run, level, longest)) else 0
+}
+
+// The runs that are above a floor, and have at least this many readings.
+fn runs_above<T: Ordered + Copy + Owned>(runs: [Run<T>], floor: T?, shortest: Int) -> List<Run<T>> {
+  proved require every run in runs { is_sound(run) }
+  claim every run in result { run.length >= shortest and is_sound(run) }
+  claim every threshold: T {
+    every length: Int {
+      if not reaches(floor, threshold) and length >= shortest {
+        identical(last_at(result, threshold, length), last_at(runs, threshold, length))
+      }
+    }
+  }
+
+  var kept = List<Run<T>>()
+  for at, run in runs {
+    invariant every other in kept { other.length >= shortest and is_sound(other) }
+    invariant every threshold: T {
+      every length: Int {
+        if not reaches(floor, threshold) and length >= shortest {
+          identical(last_at(kept, threshold, length), last_at(runs[..at], threshold, length))
+        }
+      }
+    }
+
+    if run.length >= shortest and is_above(run.level, floor) { kept.push(run) }
+  }
+
+  kept
 }
 
 // Adds one run's bands. Going back in time, each rival takes the thresholds that no later one did.
-fn Search.divide(edit self, run: Run<T>, rivals: [Run<T>]) {
-  for rival in reverse rivals {
+fn Search.divide(edit self, index: Int, rivals: [Run<T>]) {
+  proved require is_staircase(@going), every run in @going { is_sound(run) }
+  proved require 0 <= index < @going.size
+  proved require identical(@floor, @going.get(index - 1)?.level)
+  proved require every rival in rivals { rival.length >= @going[index].length and is_sound(rival) }
+
+  proved require stand_in_for(rivals, @earlier, @going, index, index + 1)
+  claim identical(@going, old @going)
+    and identical(@earlier, old @earlier)
+    and @least_wait == old @least_wait
+  claim identical(@floor, @going.get(index)?.level)
+
+  run = @going[index]
+  spec going = @going
+  spec earlier = @earlier
+  prove every threshold: T {
+    is_in_group(threshold, going, index, index + 1)
+      == identical(first_at(going, threshold), stretch(some(run)))
+  }
+
+  for at, rival in reverse rivals {
+    invariant identical(@going, going)
+      and identical(@earlier, earlier)
+      and @least_wait == old @least_wait
+    invariant not reaches(@floor, run.level)
+    invariant index == 0 or reaches(@floor, going[index - 1].level)
+    invariant every threshold: T {
+      if is_in_group(threshold, going, index, index + 1) {
+        if reaches(@floor, threshold) {
+          precedent_at(going, earlier, threshold) is some(found) and reaches(@floor, found.level)
+        } else {
+          identical(
+            precedent_at(going, earlier, threshold),
+            last_at(rivals[..at], threshold, run.length),
+          )
+        }
+      }
+    }
+
     if is_at_least(rival.level, run.level) { return @add_band(run.level, compare(run, rival)) }
     if is_above(rival.level, @floor) { @add_band(rival.level, compare(run, rival)) }
   }
@@ -82,6 +311,17 @@ fn Search.divide(edit self, run: Run<T>, rivals: [Run<T>]) {
 
 // The floor rises even if the band is left out, so that the next one is no wider for it.
 fn Search.add_band(edit self, up_to: T, take since: Since<T>) {
+  proved require not is_nan(up_to) and not reaches(@floor, up_to)
+  proved require every threshold: T {
+    (at_least(up_to, threshold) and not reaches(@floor, threshold))
+      == since.is_of(first_at(@going, threshold), precedent_at(@going, @earlier, threshold))
+  }
+
+  claim identical(@going, old @going)
+    and identical(@earlier, old @earlier)
+    and @least_wait == old @least_wait
+  claim identical(@floor, some(up_to))
+
   if since.wait >= @least_wait { @bands.push(Rarity { since, above: @floor, up_to }) }
   @floor = up_to
 }

@@ -76,6 +76,11 @@ pub spec fn grown<T: Ordered + Copy>(going: Stretch<T>?, value: T, position: Int
   Stretch { level: lowest, length: run.length + 1, first: run.first, last: position }
 }
 
+// Whether a run is going, and its wait is at least this long.
+pub spec fn has_waited<T>(going: Stretch<T>?, precedent: Stretch<T>?, least_wait: Int) -> Bool {
+  going is some(run) and run.first - (precedent?.last else -1) - 1 >= least_wait
+}
+
 pub spec fn length_of<T>(run: Stretch<T>?) -> Int { run?.length else 0 }
 
 pub spec fn stretch<T: Copy>(run: Run<T>?) -> Stretch<T>? {

@@ -13,7 +13,7 @@ stet add "$package" sport/streaks > added 2>&1
 cat added
 
 # The user is told of no call of `panic`, no loop that may not end, and no new guard.
-grep -q '^`sport/streaks` has 11 unproved guards that could panic\. ' added
+grep -q '^`sport/streaks` has 18 unproved guards that could panic\. ' added
 
 cat > src/main.stet <<'END'
 must only panic explicitly
@@ -35,6 +35,11 @@ fn track<T: Ordered + Copy + Owned>(low: T, high: T) {
   going = tracker.current_at(high)?.first else 0
   is_best_low = tracker.highest_for(2)?.level == low
   Console.print("{news.size} {longest} {going} {is_best_low} {tracker.records().size}")
+
+  last_pair = tracker.latest_at(low, 2)?.last else 0
+  wait = tracker.since_at(high)?.wait else 0
+  covering = tracker.rarities(0).map(band => band.covers(low))
+  Console.print("{last_pair} {wait} {covering}")
 }
 
 fn main() {
@@ -59,3 +64,4 @@ stet release
 out/main > answers
 cat answers
 test "$(grep -cx '1 2 3 true 2' answers)" = 10
+test "$(grep -cxF '1 2 [false, true]' answers)" = 10

@@ -11,7 +11,7 @@ rm -f src/*.tests
 stet add "$package" sport/streaks
 
 cat > src/main.stet <<'END'
-import sport/streaks { News, Run, Streaks }
+import sport/streaks { News, Rarity, Run, Since, Streaks }
 
 type Diary { tracker: Streaks<List<Text>>, days: Int }
 
@@ -56,11 +56,32 @@ fn ladder<T: Ordered + Copy + Owned>(tracker: Streaks<T>) -> List<Run<T>> {
   tracker.records()
 }
 
+fn last_week<T: Ordered + Copy + Owned>(tracker: Streaks<T>, threshold: T) -> Run<T>? {
+  claim if result is some(run) { run.length >= 7 }
+
+  tracker.latest_at(threshold, 7)
+}
+
+fn story<T: Ordered + Copy + Owned>(tracker: Streaks<T>, threshold: T) -> Since<T>? {
+  claim if result is some(answer) { answer.wait >= 0 }
+
+  tracker.since_at(threshold)
+}
+
+fn stories<T: Ordered + Copy + Owned>(tracker: Streaks<T>) -> List<Rarity<T>> {
+  claim every band in result { band.covers(band.up_to) }
+
+  tracker.rarities(0)
+}
+
 fn track<T: Ordered + Copy + Owned>(reading: T) {
   var tracker = Streaks<T>.new(:pause_runs)
   news = note(edit tracker, reading)
   has_week = best_week(tracker) is not none
   Console.print("{news.size} {shortfall(tracker, reading)} {has_week} {ladder(tracker).size}")
+
+  had_week = last_week(tracker, reading) is not none
+  Console.print("{had_week} {story(tracker, reading)?.wait else 0} {stories(tracker).size}")
 }
 
 fn main() {
@@ -91,3 +112,4 @@ out/main > answers
 cat answers
 grep -qx '1 1' answers
 test "$(grep -cx '1 0 false 1' answers)" = 4
+test "$(grep -cx 'false 1 1' answers)" = 4
