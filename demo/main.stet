@@ -1,6 +1,6 @@
 // A weather desk. It loads June's daily highs, prints July's headlines as the days come in, and
 // ends with the summer's records.
-import streaks { News, Run, Streaks }
+import streaks { News, Rarity, Run, Streaks }
 
 const june: List<Int> = [
   22, 24, 27, 30, 31, 30, 26, 23, 21, 22, 25, 28, 28, 29, 28,
@@ -18,14 +18,26 @@ fn dates(run: Run<Int>) -> Text {
   if run.length == 1 { date(run.first) } else { "{date(run.first)} to {date(run.last)}" }
 }
 
+fn days_at(run: Run<Int>, threshold: Int) -> Text {
+  "{run.length.with_noun("day", "days")} at {threshold}° or more"
+}
+
 fn headline(news: News<Int>) -> Text? {
-  streak = "{news.run.length.with_noun("day", "days")} at {news.up_to}° or more"
+  streak = days_at(news.run, news.up_to)
   match news.outcome {
     :first => "{news.up_to}° is the highest yet"
     :tied(record) => "{streak} ties the record of {dates(record)}"
     :broke(record) => "{streak} breaks the record of {dates(record)}"
     :extended => none  // That was news on the day that it took the record.
   }
+}
+
+// A spell is worth a headline if there was none like it for this many days.
+const least_wait = 14
+
+fn rare_headline(band: Rarity<Int>) -> Text? {
+  precedent = try band.since.precedent  // With none, it's a record, and the news has told of it.
+  "{days_at(band.since.run, band.up_to)} is the longest such spell since {dates(precedent)}"
 }
 
 fn main() {
@@ -37,6 +49,11 @@ fn main() {
     today = date(highs.arrivals)
     for news in highs.add(high) {
       if headline(news) is some(text) { Console.print("{today}: {text}") }
+    }
+
+    if high is none { continue }  // What's rare is the same as yesterday.
+    for band in highs.rarities(least_wait) {
+      if rare_headline(band) is some(text) { Console.print("{today}: {text}") }
     }
   }
 
