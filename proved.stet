@@ -3,9 +3,10 @@
 must terminate
 
 import ./internal/board { first_at, is_staircase }
+import ./internal/order { in_operators }
 import ./internal/scan { stretch }
 import ./internal/scan_rules { use_every_lemma }
-import ./streaks { News, Run, Streaks }
+import ./streaks { News, Rarity, Run, Since, Streaks }
 
 // A missing reading makes no news, changes no record, and ends or keeps each run as the user chose.
 // That's so for none and for a NaN, whichever call adds it.
@@ -127,7 +128,59 @@ fn hear_the_news<T: Ordered + Copy + Owned>(
     }
   }
 
-  tracker.add(reading)
+  report = tracker.add(reading)
+
+  // Naming the runs that end with this reading keeps the proof short.
+  prove (tracker.scan(threshold).going is some(run) and run.last == position)
+    == (reading is some(value) and value == value and value >= threshold)
+  report
+}
+
+// A run has no precedent just when it holds the record, and no part of it is its own precedent.
+fn ask_since_when<T: Ordered + Copy + Owned>(tracker: Streaks<T>, threshold: T) -> Since<T>? {
+  claim identical(result?.run, tracker.current_at(threshold))
+  claim if result is some(answer) {
+    (answer.precedent is none) == identical(tracker.longest_at(threshold), some(answer.run))
+  }
+
+  claim if result is some(answer) and answer.precedent is some(earlier) {
+    earlier.last < answer.run.first and earlier.length >= answer.run.length
+  }
+
+  // So a least wait of 0 leaves nothing out.
+  claim if result is some(answer) { answer.wait >= 0 }
+
+  tracker.since_at(threshold)
+}
+
+// The bands say what a user would see by asking "since when?" at each threshold.
+fn ask_what_is_rare<T: Ordered + Copy + Owned>(
+  tracker: Streaks<T>,
+  least_wait: Int,
+  threshold: T,
+) -> List<Rarity<T>> {
+  claim every band in result {
+    band.covers(threshold)
+      == (threshold <= band.up_to and if band.above is some(floor) { threshold > floor })
+  } by {
+    in_operators<T>()
+  }
+
+  // A threshold is in one band if its run has waited long enough, and else in none.
+  claim (any band in result { band.covers(threshold) })
+    == (tracker.since_at(threshold) is some(answer) and answer.wait >= least_wait)
+  claim every j in 0..result.size {
+    every i in 0..j {
+      result[i].up_to > result[j].up_to
+        and not (result[i].covers(threshold) and result[j].covers(threshold))
+    }
+  }
+
+  claim every band in result {
+    band.covers(threshold) == identical(tracker.since_at(threshold), some(band.since))
+  }
+
+  tracker.rarities(least_wait)
 }
 
 // Past this, a count could overflow.
@@ -177,6 +230,8 @@ fn prove_for<T: Ordered + Copy + Owned>(
 ) {
   var used = copy tracker, missed = copy tracker, told = copy tracker
   _ = hear_the_news(edit told, reading, threshold)
+  _ = ask_since_when(tracker, threshold)
+  _ = ask_what_is_rare(tracker, length, threshold)
   ask_everything(tracker, threshold, length)
   if tracker.arrivals < max_arrivals { use_everything(edit used, reading, threshold, length) }
   if not (reading is some(value) and value == value) {

@@ -46,6 +46,8 @@ pub spec fn last_ended<T: Ordered + Copy>(
   threshold: T,
   length: Int,
 ) -> Stretch<T>? {
+  claim (result is not none)
+    == (length_of(scan(history, gaps, threshold).finished) >= max(length, 1))
   claim if result is some(run) {
     run.length >= length
       and 0 <= run.last < history.size

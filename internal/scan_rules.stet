@@ -1,7 +1,7 @@
 // The package's claims compare it with a scan, and would share a mistake in that scan. So these
 // lemmas judge the scan by the readings alone.
 import ../streaks { Gaps }
-import ./scan { Arrival, Stretch, length_of, scan }
+import ./scan { Arrival, Stretch, last_ended, length_of, scan }
 
 spec fn is_missing<T: Ordered>(arrival: Arrival<T>) -> Bool {
   not (arrival.reading is some(value) and value == value)
@@ -129,6 +129,105 @@ proof fn a_gap_pauses_the_run<T: Ordered + Copy>(
   }
 }
 
+// Whether there's a reading at both positions, and nothing from one to the other would end a run.
+spec fn is_a_spell<T: Ordered>(
+  history: [Arrival<T>],
+  gaps: Gaps,
+  threshold: T,
+  first: Int,
+  last: Int,
+) -> Bool {
+  0 <= first <= last < history.size
+    and not is_missing(history[first])
+    and not is_missing(history[last])
+    and is_unbroken(history[first..last + 1], gaps, threshold)
+}
+
+// A run that has ended isn't made up either.
+proof fn ended_runs_really_happened<T: Ordered + Copy>(
+  history: [Arrival<T>],
+  gaps: Gaps,
+  threshold: T,
+  length: Int,
+) {
+  claim if last_ended(history, gaps, threshold, length) is some(run) {
+    run.level >= threshold and happened(run, history, gaps)
+  }
+
+  if not history.is_empty() {
+    runs_really_happened(history[..history.size - 1], gaps, threshold)
+    ended_runs_really_happened(history[..history.size - 1], gaps, threshold, length)
+  }
+}
+
+// A reading is in the run that's going just when nothing from there on would end a run.
+proof fn the_going_run_is_whole<T: Ordered + Copy>(
+  history: [Arrival<T>],
+  gaps: Gaps,
+  threshold: T,
+  position: Int,
+) {
+  require 0 <= position < history.size, not is_missing(history[position])
+  claim (scan(history, gaps, threshold).going is some(run) and run.first <= position)
+    == is_unbroken(history[position..], gaps, threshold)
+  claim if scan(history, gaps, threshold).going is some(run) { position <= run.last }
+
+  if position < history.size - 1 {
+    the_going_run_is_whole(history[..history.size - 1], gaps, threshold, position)
+  }
+}
+
+// If nothing from one reading to another would end a run, an ended run has both or neither.
+proof fn ended_runs_are_whole<T: Ordered + Copy>(
+  history: [Arrival<T>],
+  gaps: Gaps,
+  threshold: T,
+  length: Int,
+  first: Int,
+  last: Int,
+) {
+  require is_a_spell(history, gaps, threshold, first, last)
+  claim if last_ended(history, gaps, threshold, length) is some(run) {
+    (run.first <= first <= run.last) == (run.first <= last <= run.last)
+  }
+
+  spec earlier = history[..history.size - 1]
+  if last < earlier.size {
+    the_going_run_is_whole(earlier, gaps, threshold, first)
+    the_going_run_is_whole(earlier, gaps, threshold, last)
+    ended_runs_are_whole(earlier, gaps, threshold, length, first, last)
+  } else {
+    the_going_run_is_whole(history, gaps, threshold, first)
+  }
+}
+
+// No recent run is skipped: a spell that's long enough is either in the run that's going, or ends
+// no later than the run that was found.
+proof fn nothing_is_more_recent<T: Ordered + Copy>(
+  history: [Arrival<T>],
+  gaps: Gaps,
+  threshold: T,
+  length: Int,
+  first: Int,
+  last: Int,
+) {
+  require is_a_spell(history, gaps, threshold, first, last)
+  require count_present(history[first..last + 1]) >= length
+  claim (scan(history, gaps, threshold).going is some(going)
+      and going.first <= first
+      and going.length >= length)
+    or (last_ended(history, gaps, threshold, length) is some(run) and run.last >= last)
+
+  spec earlier = history[..history.size - 1]
+  if last < earlier.size {
+    the_going_run_is_whole(earlier, gaps, threshold, last)
+    nothing_is_more_recent(earlier, gaps, threshold, length, first, last)
+  } else {
+    the_going_run_is_whole(history, gaps, threshold, first)
+    nothing_is_longer(history, gaps, threshold, first, last + 1)
+  }
+}
+
 // Uses every lemma, so that proved.stet can have them all proved for a type.
 pub proof fn use_every_lemma<T: Ordered + Copy>(history: [Arrival<T>], gaps: Gaps, threshold: T) {
   runs_really_happened(history, gaps, threshold)
@@ -137,5 +236,11 @@ pub proof fn use_every_lemma<T: Ordered + Copy>(history: [Arrival<T>], gaps: Gap
   a_gap_breaks_the_run(history, threshold)
   if history.first() is some(first) and not is_missing(first) {
     a_gap_pauses_the_run(history, threshold, 0)
+  }
+
+  ended_runs_really_happened(history, gaps, threshold, 0)
+  if is_a_spell(history, gaps, threshold, 0, 0) {
+    ended_runs_are_whole(history, gaps, threshold, 0, 0, 0)
+    nothing_is_more_recent(history, gaps, threshold, 0, 0, 0)
   }
 }
