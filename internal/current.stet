@@ -229,7 +229,6 @@ pub fn Current.retire_above(self, value: T?, edit past: Past<T>) {
 
   for at, start in reverse @starts {
     invariant past.runs.size + at <= old past.runs.size + @size()
-    invariant every i in at..@starts.size { not reaches(value, @starts[i].level) }
     invariant every threshold: T {
       every length: Int {
         is_retired(

@@ -73,9 +73,7 @@ pub fn Past.new() -> Past<T> {
 pub fn Past.latest_at(self, threshold: T, length: Int) -> Run<T>? {
   claim identical(stretch(result), @at(threshold, length))
 
-  for at, run in reverse @runs {
-    invariant identical(@at(threshold, length), last_at(@runs[..at], threshold, length))
-
+  for run in reverse @runs {
     if qualifies(run, threshold, length) { return run }
   }
 

@@ -189,7 +189,11 @@ fn Search.visit(edit self, start: Int, end: Int, take rivals: List<Run<T>>, halv
   spec all = rivals
   lower_rivals = rivals_of(@going, start, middle, rivals)
   rivals = rivals_of(@going, middle, end, rivals)
+
+  // The lower half's rivals will do in place of the whole past, since the group's would.
   proof parts_need_no_more(lower_rivals, all, @earlier, @going, start, end, start, middle)
+
+  // So will the upper half's. Without these steps, the proof is too long for a user's wide record.
   proof parts_need_no_more(rivals, all, @earlier, @going, start, end, middle, end)
   @visit(start, middle, lower_rivals, halvings - 1)
   @visit(middle, end, rivals, halvings - 1)
@@ -226,7 +230,6 @@ fn count_hidden<T: Ordered + Copy>(runs: [Run<T>], level: T, longest: Int) -> In
       }
     }
   } by {
-    newer_runs_come_first(runs, result, threshold, length)
     newer_runs_come_first(runs[result..], min(1, runs.size), threshold, length)
   }
 
@@ -247,7 +250,6 @@ fn runs_above<T: Ordered + Copy + Owned>(runs: [Run<T>], floor: T?, shortest: In
 
   var kept = List<Run<T>>()
   for at, run in runs {
-    invariant every other in kept { other.length >= shortest and is_sound(other) }
     invariant every threshold: T {
       every length: Int {
         if not reaches(floor, threshold) and length >= shortest {
@@ -284,10 +286,6 @@ fn Search.divide(edit self, index: Int, rivals: [Run<T>]) {
   }
 
   for at, rival in reverse rivals {
-    invariant identical(@going, going)
-      and identical(@earlier, earlier)
-      and @least_wait == old @least_wait
-    invariant not reaches(@floor, run.level)
     invariant index == 0 or reaches(@floor, going[index - 1].level)
     invariant every threshold: T {
       if is_in_group(threshold, going, index, index + 1) {
