@@ -2,7 +2,8 @@
 
 Keeps the longest run at or above every possible threshold at once, so you can say "twelve days in a
 row above thirty degrees" without having picked thirty beforehand. Readings can be of any ordered
-type, and each one reports the records that it broke or tied.
+type, and each one reports the records that it broke or tied. When no record falls, you can still
+say "the longest such spell in two years".
 
 Add the package with `stet add DIR sport/streaks`, where DIR is this folder.
 
@@ -22,6 +23,12 @@ fn main() {
 
   if heat.longest_at(30) is some(run) { Console.print("the record at 30 is {run.length} days") }
   if heat.highest_for(2) is some(run) { Console.print("the best level for 2 days is {run.level}") }
+
+  for band in heat.rarities(3) {
+    if band.since.precedent is some(earlier) {
+      Console.print("{band.since.run.length} at {band.up_to} is the longest since day {earlier.last}")
+    }
+  }
 }
 ```
 ```
@@ -29,6 +36,7 @@ fn main() {
 2 in a row at 31 ties the run from day 0
 the record at 30 is 2 days
 the best level for 2 days is 32
+1 at 33 is the longest since day 1
 ```
 demo/main.stet is a longer example, which writes a weather desk's headlines.
 
@@ -42,6 +50,9 @@ demo/main.stet is a longer example, which writes a weather desk's headlines.
 | `highest_for(length)` | The record run at the best level that was ever held for at least that many readings. |
 | `current_at(threshold)` | The run at or above a threshold that's still going. |
 | `records()` | Every run that holds the record for some threshold, from the lowest level up. |
+| `latest_at(threshold, length)` | *When did it last happen?* The most recent run at or above a threshold with at least that many readings. It may still be going. |
+| `since_at(threshold)` | *The longest since when?* The run that's going at a threshold, with its precedent and its wait. |
+| `rarities(least_wait)` | *What's rare right now?* That same answer, in bands, for every threshold whose wait is at least that. With 0 or less, none is left out. |
 
 A `Run` has its `level` (its lowest reading), its `length`, and the positions of its `first` and
 `last` readings. Positions start at 0 and count missing readings, so they map to your dates, and
@@ -58,13 +69,38 @@ the item for one threshold. It has the current `run` in that band, and one of th
 | `:extended` | had the record already, and has made it longer |
 | `:first` | is the first that was ever this high |
 
-## Cost
-The readings aren't stored, only the records and the runs that are going, and there's at most one of
-each for every distinct value. `add_quietly` (amortized) and the three lookups take logarithmic time.
-`add` takes that again for each item of news, and at worst for each run that's going.
+`since_at` returns a `Since`, or none if no run is going at that threshold:
 
-In bench/main.stet, a million noisy readings load in under 0.1 s, or in 0.6 s with their news. A
-series where every reading leaves a record loads in about a second.
+| Field | What it is |
+|-|-|
+| `run` | The run that's going. |
+| `precedent` | The most recent earlier run at that threshold that's at least as long, whether or not it ever held a record. It's none just when `run` holds the record. |
+| `wait` | The number of positions, missing ones included, strictly between the two. With no precedent, it's the number before `run`. |
+
+`rarities` returns a `Rarity` for each band, highest first. It has that answer as `since`, and it has
+`above`, `up_to` and `covers`, as news does. Thresholds share a band exactly when they have the same
+run and the same precedent, so leaving a band out never widens another.
+
+## Cost
+**Memory.** The readings aren't stored. A tracker keeps the records and the runs that are going, and
+there's at most one of each for every distinct value. It also keeps each ended run until a later one
+is as high and as long. Those are cleared out in batches, so it holds at most four times as many as
+were left last time, plus 32. A short pattern that's repeated for ever needs bounded memory, but a
+steadily falling series keeps a run for every reading.
+
+| Call | Time |
+|-|-|
+| `add_quietly` | Logarithmic, amortized. The one call that clears out a batch goes through all the runs that are kept. |
+| `add` | That, and logarithmic again for each item of news, and at worst for each run that's going. |
+| `longest_at`, `highest_for`, `current_at` | Logarithmic. |
+| `latest_at`, `since_at` | Linear in the kept runs that are newer than the answer, or in all of them if there's none. |
+| `rarities` | At worst n log n in the runs that are kept or going, whatever the least wait. |
+
+In bench/main.stet, a million noisy readings load in under 0.2 s, or in 0.4 s with their news. A
+series where every reading leaves a record loads in about a second. After that, the slowest question
+is `rarities` with a million bands, at 0.2 s. Asking what's rare after every day of a century of
+unrounded highs takes 0.3 s in all. A century with no noise at all, in which each year is colder than
+the last, keeps nearly every run, and takes about 5 s.
 
 **On a series that trends upward, `add` can take quadratic time in all.** One reading can extend or
 tie thousands of records, and `add` lists them all. A steady climb of 40,000 readings makes 800
@@ -81,6 +117,9 @@ All of this is for readings of Int, F64 and Text, and for every series and thres
 - `highest_for` returns a record that's long enough, and no higher level was held for that long.
 - `add` has one item of news for each threshold whose record was broken or tied, with the right run
   and outcome, and none for any other.
+- `latest_at` and `since_at` return exactly the runs that the scan finds, and the wait between them.
+- `rarities` has a band for each threshold whose run has waited long enough, and for no other. A band
+  has all the thresholds with its run and its precedent and no others, and the highest comes first.
 
 **The scan itself,** judged by the readings alone (internal/scan_rules.stet)
 - Each run that it finds really happened, with that lowest value and that many readings.
@@ -88,6 +127,8 @@ All of this is for readings of Int, F64 and Text, and for every series and thres
 - The run that's going reaches back to just after the last reading that was too low, or with
   `:break_runs` the last that was too low or missing, and no further. It never starts or ends on a
   missing reading.
+- The last run of a length to have ended is whole, and no more recent one that was long enough is
+  skipped.
 
 **What a user sees from one call to the next** (proved.stet)
 - A missing reading or a NaN makes no news and changes no record, whether it's given to `add` or
@@ -95,28 +136,34 @@ All of this is for readings of Int, F64 and Text, and for every series and thres
 - A band has just the thresholds above `above` and up to `up_to`, and `covers` agrees for every item
   that `add` returns. Its run and outcome match what `longest_at` and `current_at` say before and
   after the reading.
+- A run that's going has no precedent just when it's the one that `longest_at` returns. A precedent
+  ends before the run starts, so no part of a run is its own precedent, and no wait is negative.
+- A threshold is in exactly one band of `rarities` if `since_at` gives it a long enough wait, and else
+  in none. That band has the same answer, and `covers` agrees with its `above` and `up_to`.
 
 **That calls return** (proved.stet and internal/proved.stet)
 - Every call ends, and none panics in a tracker's first 2^56 readings.
-- The tree of records stays balanced, so no recursion goes more than 135 levels down.
+- The tree of records stays balanced, so its recursions go no more than 135 levels down. The one in
+  `rarities` goes no more than 56.
 
 ### Where the proofs stop
 - Running out of memory isn't covered, and nor is a caller who has left too little stack.
 - Other types of reading are only tested. A record with text and a float in it is compared with the
   plain model, and test/as_a_user.sh releases and runs a program with ten types.
-- That a band is never cut in two for no reason is only tested.
-- The times under Cost are only measured. test/large.sh runs a million readings of eight shapes.
+- That a band of news is never cut in two for no reason is only tested.
+- The times under Cost are only measured. test/large.sh runs a million readings of ten shapes, and
+  three centuries. That a repeated pattern needs bounded memory is only tested.
 
 The tests also compare each call with a separate plain model (tests/model.tests), on Ints, on text,
 and on floats with NaNs, both zeros and the infinities.
 
 ## Releasing your program
 - **If you have a claim on code that calls a tracker,** whatever it's about, your release proves the
-  package's claims again for your type of reading. That takes a few seconds, and
+  package's claims again for your type of reading. That takes up to about ten seconds, and
   test/with_claims.sh tries it on lists and a wide record. It fails for a type that contains
   itself, such as a tree, so keep those trackers away from your claims.
-- **`stet add` reports 11 unproved guards,** because it doesn't use the claims. Those checks stay at
+- **`stet add` reports 18 unproved guards,** because it doesn't use the claims. Those checks stay at
   run time. For Int, F64 and Text it's proved that none fails in the first 2^56 readings.
-- **Code under `must not panic` can't call `add`, `add_quietly` or `records`,** because of those
-  guards. Use `must only panic explicitly`. Or, on a function that requires a limit on `arrivals`,
-  write `claim never panics except ["deep recursion"]`.
+- **Code under `must not panic` can't call `add`, `add_quietly`, `records`, `since_at` or
+  `rarities`,** because of those guards. Use `must only panic explicitly`. Or, on a function that
+  requires a limit on `arrivals`, write `claim never panics except ["deep recursion"]`.
