@@ -1,9 +1,12 @@
 # Notes
 
 ## Open questions about the spec
-- **Is a threshold with a NaN inside it, such as a record's field, "a NaN threshold"?** Only where
-  the comparison reaches the NaN. `(2, 1.0) >= (1, NaN)` is true, so a full scan finds a run there.
-  The old lookups and the news have always said so, and the three questions agree with them.
+- **With repeats off, should I still hear when a run that holds one record ties or breaks another?**
+  For now I do. The ticket would leave out every item about a run that already held a record, but
+  rule 5 says that I'm told of every record that's broken or tied. The ticket doesn't name that rule,
+  so the rule wins where they clash. Add 30, 30, 10, 35, 35. The first 35 takes the record above 30.
+  The second only extends that one, which is left out, but it also ties the two days at 30, which is
+  reported. None of the ticket's cases has such an item. To leave those out too, rule 5 has to change.
 
 ## Rules that must always hold
 1. The record run for any threshold is exactly the one that a full scan of my readings would find.
@@ -25,6 +28,8 @@
     ever needs only bounded memory.
 12. A million readings of any shape load quietly in a few seconds, and any one question after that
     takes a few seconds at most. So does asking what's rare after every day of a century of highs.
+13. With repeats off, every item that I get is one that I'd have got, unchanged, with repeats on.
+14. Turning repeats off or on changes no record, no position and no answer to any lookup or question.
 
 ## Other rules that a user would notice
 - Of two equally long runs, the earlier holds the record. So three days at 30 and, later, three days
@@ -32,6 +37,13 @@
 - A run that's still going counts as soon as it's long enough. It needn't end to hold a record.
 - A length of 0 or less means 1, whether I ask for the best level or for when it last happened.
 - A run of one reading is a run like any other, so a single hot day can tie or break a record.
+- Repeats are on in a new tracker. I can turn them off or on at any time, from the next reading, and
+  what was left out never comes back.
+- A repeat is an item about a run that extends a record which it held just before that reading,
+  however and whenever it took it. That breaks and ties nothing, so rule 5 holds with repeats off.
+- With repeats off, the other items keep their bands and their order, and adding costs no more.
 - A reading with a NaN anywhere inside it, such as a record's field, counts as missing.
 - No run is at or above a threshold that's a NaN, so it has no answer, and no band covers it.
+- A threshold with a NaN inside it is compared like any other, and has whatever answer a full scan
+  finds. `(2, 1.0) >= (1, NaN)` is true, so there's a run there.
 - 0.0 and -0.0 are the same level.
