@@ -96,10 +96,12 @@ fn hear_the_news<T: Ordered + Copy + Owned>(
   claim every news in result { news.covers(threshold) == is_in_band(threshold, news) }
 
   // There's one item if this reading leaves a run at least as long as the record, and else none.
+  // With repeats off, there's also none if that same run held this record just before.
   claim (any news in result { is_in_band(threshold, news) })
     == (tracker.current_at(threshold) is some(run)
       and run.last == position
-      and run.length >= (before?.length else 0))
+      and run.length >= (before?.length else 0)
+      and (old tracker.repeats or before?.first != run.first))
   claim every j in 0..result.size {
     every i in 0..j {
       not (is_in_band(threshold, result[i]) and is_in_band(threshold, result[j]))

@@ -43,6 +43,8 @@ pub type Streaks<T: Ordered + Copy + Owned> {
   pub readonly gaps: Gaps,
   // How many readings have arrived, with the missing ones. It's also the next one's position.
   pub readonly arrivals: Int,
+  // Whether the news tells of a run that only extends its own record. It does in a new tracker.
+  pub readonly repeats: Bool,
   current: Current<T>,
   ended: Board<T>,
   past: Past<T>,
@@ -80,11 +82,12 @@ pub spec fn Streaks.precedent(self, threshold: T) -> Stretch<T>? {
 }
 
 pub fn Streaks.new(gaps: Gaps) -> Streaks<T> {
-  claim result.gaps == gaps and result.history.is_empty()
+  claim result.gaps == gaps and result.repeats and result.history.is_empty()
 
   Streaks {
     gaps,
     arrivals: 0,
+    repeats: true,
     current: Current.new(),
     ended: Board.new(),
     past: Past.new(),
@@ -92,18 +95,29 @@ pub fn Streaks.new(gaps: Gaps) -> Streaks<T> {
   }
 }
 
+// Turns repeats on or off, from the next reading. With them off, the news has no `extended` items.
+pub fn Streaks.set_repeats(edit self, is_on: Bool) {
+  claim identical(self, Streaks { ..old self, repeats: is_on })
+
+  @repeats = is_on
+}
+
 // Adds the next reading, or none if it's missing. A NaN counts as missing.
 //
-// Returns the records that it broke or tied, from the highest thresholds to the lowest.
+// Returns the records that it broke, tied or, with repeats on, extended, from the highest
+// thresholds to the lowest.
 pub fn Streaks.add(edit self, reading: T?) -> List<News<T>> {
   claim @gaps == old @gaps and identical(@history, old @history + [Arrival { reading }])
+  claim @repeats == old @repeats
   claim news.descends(result)
 
   // There's news for exactly the thresholds whose records were broken or tied, and it's true.
+  // Only with repeats on does that include a run passing its own record.
   claim every threshold: T {
     (reading is some(value)
         and value == value
-        and news.makes_news((old self).scan(threshold), value, threshold))
+        and news.makes_news((old self).scan(threshold), value, threshold)
+        and (@repeats or not (old self).scan(threshold).is_going_record()))
       == any item in result { item.covers(threshold) }
   } by {
     in_operators<T>()  // This keeps the proof short for a user's list or wide record.
@@ -118,7 +132,7 @@ pub fn Streaks.add(edit self, reading: T?) -> List<News<T>> {
   }
 
   report = if reading is some(value) and has_order(value) {
-    news.report(value, @arrivals, @current, @ended)
+    news.report_as_chosen(value, @arrivals, @current, @ended, @repeats)
   } else {
     List<News<T>>()
   }
@@ -130,6 +144,7 @@ pub fn Streaks.add(edit self, reading: T?) -> List<News<T>> {
 // Adds a reading as `add` does, but doesn't work out the news. Use it to load a history.
 pub fn Streaks.add_quietly(edit self, reading: T?) {
   claim @gaps == old @gaps and identical(@history, old @history + [Arrival { reading }])
+  claim @repeats == old @repeats
 
   if reading is some(value) and has_order(value) {
     @current.retire_above(reading, edit @past)

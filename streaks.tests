@@ -138,6 +138,97 @@ test "a missing reading or a NaN changes no record, whichever call adds it" {
   expect after.current_at(30.0) == if gaps == :pause_runs { span(35.0, 3, 3, 5) } else { none }
 }
 
+fn without_repeats(gaps: Gaps) -> Streaks<Int> {
+  var tracker = Streaks<Int>.new(gaps)
+  tracker.set_repeats(false)
+  tracker
+}
+
+// Adds the readings, and returns all their news. An item's run ends at the reading that made it.
+fn hear(edit tracker: Streaks<Int>, readings: [Int?]) -> List<News<Int>> {
+  readings.flat_map(reading => tracker.add(reading))
+}
+
+fn told(above: Int?, up_to: Int, going: Run<Int>, outcome: Outcome<Int>) -> News<Int> {
+  News { outcome, run: going, above, up_to }
+}
+
+test "with repeats off, a record is news once, and still grows" {
+  var heat = without_repeats(:pause_runs)
+  expect hear(edit heat, [30, 30, 30]) == [told(none, 30, span(30, 1, 0, 0), :first)]
+  expect heat.longest_at(30) == span(30, 3, 0, 2)
+}
+
+test "with repeats off, a run is news when it ties a record and when it breaks it" {
+  var heat = without_repeats(:pause_runs)
+  record = span(30, 2, 0, 1)
+  expect hear(edit heat, [30, 30, 10, 30, 30, 30, 30]) == [
+    told(none, 30, span(30, 1, 0, 0), :first),
+    told(10, 30, span(30, 2, 3, 4), :tied(record)),
+    told(10, 30, span(30, 3, 3, 5), :broke(record)),
+  ]
+
+  expect heat.records() == [span(10, 7, 0, 6), span(30, 4, 3, 6)]
+}
+
+test "leaving out a repeat widens no band, and a new tracker leaves out none" {
+  var heat = without_repeats(:pause_runs)
+  expect hear(edit heat, [10, 20, 30]) == [
+    told(none, 10, span(10, 1, 0, 0), :first),
+    told(10, 20, span(20, 1, 1, 1), :first),
+    told(20, 30, span(30, 1, 2, 2), :first),
+  ]
+
+  var untouched = tracking<Int>(:pause_runs, [10, 20])
+  expect untouched.repeats and untouched.add(30).size == 3
+}
+
+test "two items about one run from one reading aren't repeats" {
+  var heat = without_repeats(:pause_runs)
+  _ = hear(edit heat, [30, 10])
+  day = span(35, 1, 2, 2)
+  expect heat.add(35) == [told(30, 35, day, :first), told(10, 30, day, :tied(span(30, 1, 0, 0)))]
+}
+
+test "repeats can be turned on and off at any time, and a record taken quietly counts" {
+  var heat = without_repeats(:pause_runs)
+  for high in [30, 10, 30, 30] { heat.add_quietly(high) }
+  expect heat.add(30) == [] and not heat.repeats
+
+  heat.set_repeats(true)
+  expect heat.repeats
+  expect heat.add(30)
+    == [told(10, 30, span(30, 4, 2, 5), :extended), told(none, 10, span(10, 6, 0, 5), :extended)]
+
+  heat.set_repeats(false)
+  expect heat.add(30) == []
+}
+
+test "after a missing reading, a paused run is a repeat and a new one isn't" {
+  readings: List<Int?> = [30, none, 30, 30, 30]
+  record = span(30, 1, 0, 0)
+  var paused = without_repeats(:pause_runs), broken = without_repeats(:break_runs)
+  expect hear(edit paused, readings) == [told(none, 30, record, :first)]
+  expect hear(edit broken, readings) == [
+    told(none, 30, record, :first),
+    told(none, 30, span(30, 1, 2, 2), :tied(record)),
+    told(none, 30, span(30, 2, 2, 3), :broke(record)),
+  ]
+}
+
+// Here rule 5 in NOTES.md outranks "leave out the items about a run that already held a record".
+test "with repeats off, a run that holds one record is still news when it ties or breaks another" {
+  var heat = without_repeats(:pause_runs)
+  _ = hear(edit heat, [30, 30, 10, 35])
+  expect heat.longest_at(35) == span(35, 1, 3, 3)
+
+  record = span(30, 2, 0, 1)
+  expect hear(edit heat, [35, 35, 35]) == [
+    told(10, 30, span(35, 2, 3, 4), :tied(record)),
+    told(10, 30, span(35, 3, 3, 5), :broke(record)),
+  ]
+}
+
 fn series_a() -> Streaks<Int> {
   tracking<Int>(:break_runs, [31, 32, 33, 31, 20, 30, 34, 30, 20, 35, 20, 32, 33])
 }

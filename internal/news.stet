@@ -36,7 +36,7 @@ pub spec fn News.is_true_of<T: Ordered + Copy>(
   value: T,
   position: Int,
 ) -> Bool {
-  had_record = length_of(before.going) > length_of(before.finished)
+  had_record = before.is_going_record()
   identical(stretch(some(@run)), some(grown(before.going, value, position))) and match @outcome {
     :first => before.record() is none
     :tied(record) =>
@@ -152,6 +152,44 @@ pub fn report<T: Ordered + Copy + Owned>(
     above = higher(current.level_below(up_to), next_rival)
     news.push(News { outcome, run, above, up_to })
     ceiling = above
+  }
+
+  news
+}
+
+// The same news, but with repeats off it leaves out each run that extends its own record. A tie or
+// a break always has to be told, so it stays even if its run holds a record at another threshold.
+pub fn report_as_chosen<T: Ordered + Copy + Owned>(
+  value: T,
+  position: Int,
+  current: Current<T>,
+  ended: Board<T>,
+  repeats: Bool,
+) -> List<News<T>> {
+  require has_order(value)
+  claim descends(result)
+  claim every threshold: T {
+    before = view(current, ended, threshold)
+    (makes_news(before, value, threshold) and (repeats or not before.is_going_record()))
+      == any item in result { item.covers(threshold) }
+  }
+
+  claim every threshold: T {
+    every item in result {
+      if item.covers(threshold) {
+        item.is_true_of(view(current, ended, threshold), value, position)
+      }
+    }
+  }
+
+  var news = report(value, position, current, ended)
+  if repeats { return news }
+
+  spec all = news
+  news.retain(item => item.outcome is not :extended)
+  prove every item in news { item.outcome is not :extended }
+  prove every item in news {
+    any other in all { identical(item, other) }
   }
 
   news

@@ -17,7 +17,7 @@ pub spec data Scan<T> {
 }
 
 pub spec fn scan<T: Ordered + Copy>(history: [Arrival<T>], gaps: Gaps, threshold: T) -> Scan<T> {
-  claim if result.finished is some(run) { run.length > 0 and run.last < history.size }
+  claim if result.finished is some(run) { run.length > 0 and run.first <= run.last < history.size }
   claim if result.going is some(run) {
     run.length > 0
       and 0 <= run.first <= run.last < history.size
@@ -66,6 +66,9 @@ pub spec fn last_ended<T: Ordered + Copy>(
 }
 
 pub spec fn Scan.record<T: Copy>(self) -> Stretch<T>? { longer(@finished, @going) }
+
+// Whether the run that's going holds the record.
+pub spec fn Scan.is_going_record<T>(self) -> Bool { length_of(@going) > length_of(@finished) }
 
 // A tie goes to the earlier run.
 pub spec fn longer<T: Copy>(earlier: Stretch<T>?, later: Stretch<T>?) -> Stretch<T>? {

@@ -20,6 +20,8 @@ fn expect_treated_as<T: Ordered + Copy + Owned>(
   thresholds: [T],
 ) {
   var tracker = Streaks<T>.new(gaps), quiet = Streaks<T>.new(gaps)
+  var terse = Streaks<T>.new(gaps)
+  terse.set_repeats(false)
   for position, reading in given {
     news = tracker.add(reading)
     quiet.add_quietly(reading)
@@ -28,6 +30,7 @@ fn expect_treated_as<T: Ordered + Copy + Owned>(
 
     // This compares the ends of each band, so it doesn't rely on `covers` as the loop below does.
     expect news == model.news(so_far, gaps)
+    expect terse.add(reading) == model.news_without_repeats(so_far, gaps)
     expect tracker.rarities(0) == model.rarities(so_far, gaps, 0)
     least_wait = 1 + position % 3
     rare = quiet.rarities(least_wait)
@@ -83,6 +86,43 @@ fn numbers_from(low: Int, high: Int) -> List<Int> { List.filled_by(high - low + 
 
 test "generated series" (levels: List<Level?>, gaps: Gaps) {
   expect_agreement(levels.map(level => level.map(value => Int(value))), gaps, numbers_from(-1, 5))
+}
+
+type Step = add(Level?) | add_quietly(Level?) | set_repeats(Bool)
+
+test "turning repeats off and on changes nothing but the news" (steps: List<Step>, gaps: Gaps) {
+  var tracker = Streaks<Int>.new(gaps), untouched = Streaks<Int>.new(gaps)
+  var readings = List<Int?>(), repeats = true
+  for step in steps {
+    match step {
+      :set_repeats(is_on) => {
+        tracker.set_repeats(is_on)
+        repeats = is_on
+      }
+      :add(level) | :add_quietly(level) => {
+        reading = level.map(value => Int(value))
+        readings.push(reading)
+        all_news = untouched.add(reading)
+        if step is :add_quietly(_) {
+          tracker.add_quietly(reading)
+        } else {
+          news = tracker.add(reading)
+          expect news == if repeats { all_news } else { model.news_without_repeats(readings, gaps) }
+        }
+      }
+    }
+
+    expect tracker.repeats == repeats and tracker.arrivals == readings.size
+    expect tracker.records() == untouched.records()
+    for number in -1..=5 {
+      expect tracker.longest_at(number) == untouched.longest_at(number)
+      expect tracker.highest_for(number) == untouched.highest_for(number)
+      expect tracker.current_at(number) == untouched.current_at(number)
+      expect tracker.latest_at(number, 2) == untouched.latest_at(number, 2)
+      expect tracker.since_at(number) == untouched.since_at(number)
+      expect tracker.rarities(number) == untouched.rarities(number)
+    }
+  }
 }
 
 test "every series of six readings that are 1, 2, 3 or missing" {

@@ -104,6 +104,18 @@ pub fn news<T: Ordered + Copy + Owned>(readings: [T?], gaps: Gaps) -> List<News<
   bands
 }
 
+// The last reading's news with repeats off. It leaves out each item about a run that held a record
+// just before, except that every tie and break has to be told (rule 5 in NOTES.md).
+pub fn news_without_repeats<T: Ordered + Copy + Owned>(
+  readings: [T?],
+  gaps: Gaps,
+) -> List<News<T>> {
+  held = records(readings[..readings.size - 1], gaps)
+  news(readings, gaps).filter(item => {
+    item.outcome is :tied(_) | :broke(_) or not held.any(record => record.first == item.run.first)
+  })
+}
+
 // As with the news, each distinct reading tops one band, which joins the band above it if they say
 // the same. Only then are the short waits left out.
 pub fn rarities<T: Ordered + Copy + Owned>(
