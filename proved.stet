@@ -138,6 +138,58 @@ fn hear_the_news<T: Ordered + Copy + Owned>(
   report
 }
 
+// With repeats off, the news is just what it would have been with them on, less the extended
+// records. So no item is changed or moved, and no tie or break is lost.
+fn hear_it_both_ways<T: Ordered + Copy + Owned>(
+  tracker: Streaks<T>,
+  reading: T?,
+) -> (List<News<T>>, List<News<T>>) {
+  claim identical(result.1, result.0.filter(news => news.outcome is not :extended))
+
+  var on = copy tracker, off = copy tracker
+  on.set_repeats(true)
+  off.set_repeats(false)
+  (on.add(reading), off.add(reading))
+}
+
+// The choice changes no position and no answer.
+fn change_the_choice<T: Ordered + Copy + Owned>(
+  edit tracker: Streaks<T>,
+  is_on: Bool,
+  threshold: T,
+  number: Int,
+) {
+  spec before = old tracker
+  claim tracker.repeats == is_on and tracker.arrivals == before.arrivals
+  claim identical(tracker.longest_at(threshold), before.longest_at(threshold))
+  claim identical(tracker.current_at(threshold), before.current_at(threshold))
+  claim identical(tracker.highest_for(number), before.highest_for(number))
+  claim identical(tracker.records(), before.records())
+  claim identical(tracker.latest_at(threshold, number), before.latest_at(threshold, number))
+  claim identical(tracker.since_at(threshold), before.since_at(threshold))
+  claim identical(tracker.rarities(number), before.rarities(number))
+
+  tracker.set_repeats(is_on)
+}
+
+// Nor does it change a later one. Choosing and then adding leaves the very same tracker as adding
+// and then choosing, whichever call adds the reading.
+fn choose_before_or_after<T: Ordered + Copy + Owned>(
+  tracker: Streaks<T>,
+  is_on: Bool,
+  reading: T?,
+  is_quiet: Bool,
+) -> (Streaks<T>, Streaks<T>) {
+  claim identical(result.0, result.1)
+
+  var early = copy tracker, late = copy tracker
+  early.set_repeats(is_on)
+  if is_quiet { early.add_quietly(reading) } else { _ = early.add(reading) }
+  late.add_quietly(reading)
+  late.set_repeats(is_on)
+  (early, late)
+}
+
 // A run has no precedent just when it holds the record, and no part of it is its own precedent.
 fn ask_since_when<T: Ordered + Copy + Owned>(tracker: Streaks<T>, threshold: T) -> Since<T>? {
   claim identical(result?.run, tracker.current_at(threshold))
@@ -209,6 +261,7 @@ fn use_everything<T: Ordered + Copy + Owned>(
   _ = tracker.records()
 
   var quiet = copy tracker
+  quiet.set_repeats(not tracker.repeats)
   quiet.add_quietly(reading)
   for news in tracker.add(reading) { _ = news.covers(threshold) }
 }
@@ -232,6 +285,12 @@ fn prove_for<T: Ordered + Copy + Owned>(
 ) {
   var used = copy tracker, missed = copy tracker, told = copy tracker
   _ = hear_the_news(edit told, reading, threshold)
+  _ = hear_it_both_ways(tracker, reading)
+  for is_on in [true, false] {
+    change_the_choice(edit told, is_on, threshold, length)
+    _ = choose_before_or_after(tracker, is_on, reading, is_quiet)
+  }
+
   _ = ask_since_when(tracker, threshold)
   _ = ask_what_is_rare(tracker, length, threshold)
   ask_everything(tracker, threshold, length)
