@@ -97,9 +97,11 @@ proof fn parts_need_no_more<T: Ordered + Copy>(
   require stand_in_for(fewer, rivals, going, part_start, part_end)
   claim stand_in_for(fewer, earlier, going, part_start, part_end)
 
-  // These keep the proof short for a user's list or wide record.
+  // This keeps the proof short for a user's list or wide record.
   prove going[end - 1].length <= going[part_end - 1].length
     and going[part_start].length <= going[start].length
+
+  // So does this.
   prove every threshold: T {
     if is_in_group(threshold, going, part_start, part_end) {
       is_in_group(threshold, going, start, end)
