@@ -87,7 +87,17 @@ fn time_reporting(readings: [Int]) -> Text {
     if news >= 5 * readings.size { break }
   }
 
-  "{news} news from {tracker.arrivals} readings in {(Clock.monotonic() - start).ms()} ms"
+  with_repeats =
+    "{news} news from {tracker.arrivals} readings in {(Clock.monotonic() - start).ms()} ms"
+  "{with_repeats}; {time_without_repeats(readings[..tracker.arrivals])}"
+}
+
+fn time_without_repeats(readings: [Int]) -> Text {
+  var tracker = Streaks<Int>.new(:break_runs), news = 0
+  tracker.set_repeats(false)
+  start = Clock.monotonic()
+  for reading in readings { news += tracker.add(reading).size }
+  "{news} without repeats in {(Clock.monotonic() - start).ms()} ms"
 }
 
 fn main() -> u8 {

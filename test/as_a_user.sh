@@ -40,6 +40,10 @@ fn track<T: Ordered + Copy + Owned>(low: T, high: T) {
   wait = tracker.since_at(high)?.wait else 0
   covering = tracker.rarities(0).map(band => band.covers(low))
   Console.print("{last_pair} {wait} {covering}")
+
+  // The run breaks the high record and ties the low one. Then it extends one and breaks the other.
+  tracker.set_repeats(false)
+  Console.print("{tracker.repeats} {tracker.add(high).size} {tracker.add(high).size}")
 }
 
 fn main() {
@@ -65,3 +69,4 @@ out/main > answers
 cat answers
 test "$(grep -cx '1 2 3 true 2' answers)" = 10
 test "$(grep -cxF '1 2 [false, true]' answers)" = 10
+test "$(grep -cx 'false 2 1' answers)" = 10

@@ -9,6 +9,9 @@ cat tmp/large.txt
 
 grep -q '^constant: 1 records .*; 1000000 news from 1000000 readings' tmp/large.txt
 grep -q '^falling: 1000000 records .*; 1000000 news from 1000000 readings' tmp/large.txt
+grep -q '^constant: .*; 1 without repeats' tmp/large.txt
+grep -q '^falling: .*; 1 without repeats' tmp/large.txt
+grep -q '^rising: .* from 3162 readings .*; 3162 without repeats' tmp/large.txt
 grep -q '^rising: 1000000 records' tmp/large.txt
 grep -q '^spikes: 500000 records' tmp/large.txt
 grep -q '^widening: 1000000 records' tmp/large.txt

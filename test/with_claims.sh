@@ -38,6 +38,13 @@ fn note<T: Ordered + Copy + Owned>(edit tracker: Streaks<T>, reading: T) -> List
   tracker.add(reading)
 }
 
+fn alerts<T: Ordered + Copy + Owned>(edit tracker: Streaks<T>, reading: T) -> List<News<T>> {
+  claim not tracker.repeats
+
+  tracker.set_repeats(false)
+  tracker.add(reading)
+}
+
 fn shortfall<T: Ordered + Copy + Owned>(tracker: Streaks<T>, threshold: T) -> Int {
   claim result >= 0
 
@@ -82,6 +89,7 @@ fn track<T: Ordered + Copy + Owned>(reading: T) {
 
   had_week = last_week(tracker, reading) is not none
   Console.print("{had_week} {story(tracker, reading)?.wait else 0} {stories(tracker).size}")
+  Console.print("{alerts(edit tracker, reading).size} alerts")
 }
 
 fn main() {
@@ -113,3 +121,4 @@ cat answers
 grep -qx '1 1' answers
 test "$(grep -cx '1 0 false 1' answers)" = 4
 test "$(grep -cx 'false 1 1' answers)" = 4
+test "$(grep -cx '0 alerts' answers)" = 4
