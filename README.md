@@ -46,6 +46,7 @@ demo/main.stet is a longer example, which writes a weather desk's headlines.
 | `Streaks<T>.new(gaps)` | With `:break_runs` a missing reading ends every run. With `:pause_runs` they carry on after it, and it isn't counted. |
 | `add(reading)` | Adds a reading, and returns its news. `none` is a missing reading, and so is a NaN. |
 | `add_quietly(reading)` | The same, without working out the news. Use it to load a history. |
+| `set_repeats(is_on)` | Turns repeats in the news off or on, from the next reading. `repeats` says which is chosen, and is true in a new tracker. |
 | `longest_at(threshold)` | The record run at or above a threshold. Of equally long runs, the earliest has it. |
 | `highest_for(length)` | The record run at the best level that was ever held for at least that many readings. |
 | `current_at(threshold)` | The run at or above a threshold that's still going. |
@@ -69,6 +70,13 @@ the item for one threshold. It has the current `run` in that band, and one of th
 | `:extended` | had the record already, and has made it longer |
 | `:first` | is the first that was ever this high |
 
+Once a run has a record, it's `:extended` with every reading that it lasts. If you send alerts, call
+`set_repeats(false)` to leave those repeats out, even for a record that was taken quietly. The other
+items keep their bands, runs, outcomes and order, and turning repeats on again doesn't bring back what
+was left out. **You still hear of every tie and every break,** even by a run that already holds a
+record at another threshold. After 30, 30, 10, 35, a second 35 extends the record above 30, which is
+left out, and ties the two days at 30, which is reported.
+
 `since_at` returns a `Since`, or none if no run is going at that threshold:
 
 | Field | What it is |
@@ -91,7 +99,7 @@ steadily falling series keeps a run for every reading.
 | Call | Time |
 |-|-|
 | `add_quietly` | Logarithmic, amortized. The one call that clears out a batch goes through all the runs that are kept. |
-| `add` | That, and logarithmic again for each item of news, and at worst for each run that's going. |
+| `add` | That, and logarithmic again for each item of news, and at worst for each run that's going. It's the same with repeats off, since they're worked out and then dropped. |
 | `longest_at`, `highest_for`, `current_at` | Logarithmic. |
 | `latest_at`, `since_at` | Linear in the kept runs that are newer than the answer, or in all of them if there's none. |
 | `rarities` | At worst n log n in the runs that are kept or going, whatever the least wait. |
@@ -104,7 +112,8 @@ the last, keeps nearly every run, and takes about 5 s.
 
 **On a series that trends upward, `add` can take quadratic time in all.** One reading can extend or
 tie thousands of records, and `add` lists them all. A steady climb of 40,000 readings makes 800
-million items of news, which takes about 40 s. `add_quietly` and the lookups stay fast.
+million items of news, which takes about 40 s, with repeats on or off. `add_quietly` and the lookups
+stay fast.
 
 ## What's proved
 All of this is for readings of Int, F64 and Text, and for every series and threshold.
@@ -115,8 +124,8 @@ All of this is for readings of Int, F64 and Text, and for every series and thres
 - `records` has the record for every threshold and nothing else, in order, and none of them is beaten
   on both length and level by another.
 - `highest_for` returns a record that's long enough, and no higher level was held for that long.
-- `add` has one item of news for each threshold whose record was broken or tied, with the right run
-  and outcome, and none for any other.
+- `add` has one item of news for each threshold whose record was broken, tied or, with repeats on,
+  extended. It has the right run and outcome, and there's none for any other threshold.
 - `latest_at` and `since_at` return exactly the runs that the scan finds, and the wait between them.
 - `rarities` has a band for each threshold whose run has waited long enough, and for no other. A band
   has all the thresholds with its run and its precedent and no others, and the highest comes first.
@@ -136,6 +145,10 @@ All of this is for readings of Int, F64 and Text, and for every series and thres
 - A band has just the thresholds above `above` and up to `up_to`, and `covers` agrees for every item
   that `add` returns. Its run and outcome match what `longest_at` and `current_at` say before and
   after the reading.
+- With repeats off, a reading's news is exactly what it would have been with them on, in the same
+  order, less the `:extended` items. So no band is widened, and no tie or break is lost.
+- Turning repeats off or on changes no record, no position and no answer to any lookup or question,
+  then or after later readings. They're on in a new tracker, and adding never changes the choice.
 - A run that's going has no precedent just when it's the one that `longest_at` returns. A precedent
   ends before the run starts, so no part of a run is its own precedent, and no wait is negative.
 - A threshold is in exactly one band of `rarities` if `since_at` gives it a long enough wait, and else
