@@ -116,35 +116,35 @@ million items of news, which takes about 40 s, with repeats on or off. `add_quie
 stay fast.
 
 ## What's proved
-All of this is for readings of Int, F64 and Text, and for every series and threshold.
-(`stet prove --list-claims` names only Int for most claims, but proved.stet has all three proved.)
+All of this is for readings of Int, F64 and Text, and for every series and threshold. A *full scan*
+is the slow way to get an answer: go through every reading so far, for one threshold.
 
 **The answers** (streaks.stet)
-- `longest_at` and `current_at` return exactly the run that a full scan finds (internal/scan.stet).
+- `longest_at` and `current_at` return exactly the run that a full scan finds.
 - `records` has the record for every threshold and nothing else, in order, and none of them is beaten
   on both length and level by another.
 - `highest_for` returns a record that's long enough, and no higher level was held for that long.
-- `add` has one item of news for each threshold whose record was broken, tied or, with repeats on,
-  extended. It has the right run and outcome, and there's none for any other threshold.
+- If a reading sets, breaks or ties the record at a threshold, exactly one item of its news covers
+  that threshold, with the right run and outcome. With repeats on, the same goes for extending a
+  record. No item covers any other threshold.
 - `latest_at` and `since_at` return exactly the runs that the scan finds, and the wait between them.
 - `rarities` has a band for each threshold whose run has waited long enough, and for no other. A band
   has all the thresholds with its run and its precedent and no others, and the highest comes first.
 
-**The scan itself,** judged by the readings alone (internal/scan_rules.stet)
+**That the full scan is itself right** (internal/scan.stet and internal/scan_rules.stet)
 - Each run that it finds really happened, with that lowest value and that many readings.
 - No unbroken stretch is longer than the record, and of equally long ones the earliest holds it.
-- The run that's going reaches back to just after the last reading that was too low, or with
-  `:break_runs` the last that was too low or missing, and no further. It never starts or ends on a
-  missing reading.
-- The last run of a length to have ended is whole, and no more recent one that was long enough is
-  skipped.
+- The run that's going has every reading since the last one that was too low, and no others. With
+  `:break_runs`, a missing reading counts as too low. No run starts or ends on a missing reading.
+- When it looks back for an ended run that's long enough, it finds the most recent one, and finds
+  the whole of it.
 
 **What a user sees from one call to the next** (proved.stet)
 - A missing reading or a NaN makes no news and changes no record, whether it's given to `add` or
   `add_quietly`. It ends each run or leaves it exactly as it was, as you chose.
-- A band has just the thresholds above `above` and up to `up_to`, and `covers` agrees for every item
-  that `add` returns. Its run and outcome match what `longest_at` and `current_at` say before and
-  after the reading.
+- An item of news `covers` just the thresholds that are higher than its `above` and no higher than
+  its `up_to`. Its run and outcome match what `longest_at` and `current_at` say before and after the
+  reading.
 - With repeats off, a reading's news is exactly what it would have been with them on, in the same
   order, less the `:extended` items. So no band is widened, and no tie or break is lost.
 - Turning repeats off or on changes no record, no position and no answer to any lookup or question,
@@ -163,12 +163,15 @@ All of this is for readings of Int, F64 and Text, and for every series and thres
 - Running out of memory isn't covered, and nor is a caller who has left too little stack.
 - Other types of reading are only tested. A record with text and a float in it is compared with the
   plain model, and test/as_a_user.sh releases and runs a program with ten types.
-- That a band of news is never cut in two for no reason is only tested.
+- That neighboring thresholds with the same run and outcome share one item of news is only tested.
 - The times under Cost are only measured. test/large.sh runs a million readings of ten shapes, and
   three centuries. That a repeated pattern needs bounded memory is only tested.
 
 The tests also compare each call with a separate plain model (tests/model.tests), on Ints, on text,
 and on floats with NaNs, both zeros and the infinities.
+
+If you run `stet prove --list-claims`, it names only Int for many claims. They're proved for F64 and
+Text too, through proved.stet.
 
 ## Releasing your program
 - **If you have a claim on code that calls a tracker,** whatever it's about, your release proves the
