@@ -1,5 +1,62 @@
 # Reviews
 
+## 2027-01-09, of 4764ca5
+This looked where the review below didn't. No wrong answer, panic or lost reading was found. There's
+one more small bug in releasing a program, and the one below still happens.
+
+### Tried
+- **Other types.** 21 types of reading, among them `()`, Bool, u64, i128, decimals, dates, distinct
+  types, types with a `where`, and a NaN behind a `Box` or a `Frozen`. On 12,000 readings of each,
+  the news and the answers matched those of an Int tracker, in development, built and released
+  programs. Readings of 1,440 floats each didn't overflow the stack, even inside a task.
+- **JavaScript and Wasm.** streaks.tests and tests/agreement.tests pass on both. So did 600,000
+  readings with 599,999 bands, Ints beyond 2^53, and text with an emoji.
+- **Users' programs.** Four cores fed one tracker behind a lock and copied it meanwhile, and each copy
+  matched a replay. A package built on this one releases, and so does news written as JSON. So do
+  `must terminate`, `must not panic` on the lookups that README.md doesn't rule out, and claims on a
+  loop that adds. A user's test loads a million readings in under 2 s.
+- **Claims on other types.** Of 40 or so, only the long arrays of floats in the bug were refused.
+- **Time.** After a climb of 500,000, a second one that just misses every record took 7 s with its
+  news. Asking what's rare on every day of four smooth centuries took 5 s at most. Two that were made
+  of straight lines, as no weather is, took 16 s and 20 s, for 168 and 480 million bands.
+
+### Bugs
+1. **A claim that compares two levels stops the release if a reading is a long array of floats.**
+
+   Add the package to a new program, and run `stet release` on this:
+   ```stet
+   import sport/streaks { Run, Streaks }
+
+   type Year = [F64; 365]
+
+   fn ladder(t: Streaks<Year>) -> List<Run<Year>> {
+     claim result.size < 2 or result[0].level < result[1].level
+
+     t.records()
+   }
+
+   fn main() { Console.print("{ladder(Streaks<Year>.new(:pause_runs)).size}") }
+   ```
+   **It should release.** Rule 7 in NOTES.md allows a user's own claims for any type that doesn't
+   contain itself, and README.md names no other exception. The claim is the one that
+   test/with_claims.sh makes, and `records` already claims as much.
+
+   **It fails,** with "the claim at deps/sport.streaks/internal/order.stet:36 isn't proved", which is
+   in the package and not in the user's code. So do `[F64; 200]`, `[F64; 256]` and `[F32; 365]`. It
+   releases for `[F64; 168]`, `[Int; 1440]` and `List<F64>`, or if the claim compares the two lengths.
+   Few users will have such readings.
+
+### For the owner to decide
+Neither breaks a rule, so neither is counted as a bug.
+1. **Asking `since_at` after every reading is quadratic on a series that drifts down.** Take a random
+   walk with steps from -1,100 to 900, add each reading quietly, and ask `since_at` for that reading.
+   That took 0.4 s for 100,000 readings, 6 s for 400,000 and 59 s for a million. With no drift, a
+   million took 0.7 s. README.md says that one call is linear, but warns of quadratic time only for
+   `add`, and rule 12 only covers one question.
+2. **A tracker can't be saved.** A record that holds one can't be `Bytes`, and no call rebuilds one
+   from its answers. So a program that restarts has to keep every reading itself, missing ones
+   included, and add them all again. README.md says that the readings aren't stored, but not this.
+
 ## 2027-01-09, of c899b30
 No wrong answer, panic or lost reading was found. There's one small bug, in releasing a program.
 
