@@ -229,6 +229,31 @@ test "with repeats off, a run that holds one record is still news when it ties o
   ]
 }
 
+test "with repeats off, a climb still tells of the records that it passes on its way" {
+  var count = without_repeats(:pause_runs)
+  _ = hear(edit count, [10, 20])
+  record = span(20, 1, 1, 1)
+  day = span(25, 1, 3, 3)
+  expect count.add(15) == []
+  expect count.add(25) == [told(20, 25, day, :first), told(15, 20, day, :tied(record))]
+  expect count.add(30)
+    == [told(25, 30, span(30, 1, 4, 4), :first), told(15, 20, span(25, 2, 3, 4), :broke(record))]
+  expect count.add(35) == [told(30, 35, span(35, 1, 5, 5), :first)]
+}
+
+test "with repeats off, one run can make news every day" {
+  var count = without_repeats(:pause_runs)
+  for reading in reverse 0..=1000 { count.add_quietly(reading) }
+  days = List.filled_by(1000, _ => count.add(2000))
+  expect days.all(day => not day.is_empty()) and days.sum(day => day.size) == 2000
+
+  going = span(2000, 1000, 1001, 2000)
+  expect days[999] == [
+    told(1, 2, going, :broke(span(2, 999, 0, 998))),
+    told(0, 1, going, :tied(span(1, 1000, 0, 999))),
+  ]
+}
+
 fn series_a() -> Streaks<Int> {
   tracking<Int>(:break_runs, [31, 32, 33, 31, 20, 30, 34, 30, 20, 35, 20, 32, 33])
 }
