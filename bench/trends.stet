@@ -1,0 +1,83 @@
+// Follows series that trend, reading by reading, and fails if one stalls. Its argument is the
+// number of readings in each.
+import random
+import streaks { Gaps, Streaks }
+
+// A million readings take a second or two, so this leaves room for a slow and busy machine.
+const time_limit = 20s
+
+// A random walk. If its lowest and highest steps are the same, it's a straight line.
+data Walk {
+  lowest_step: Int,
+  highest_step: Int,
+  gaps: Gaps = :pause_runs,
+  missing_percent: Int = 0,
+}
+
+fn Walk.readings(self, size: Size) -> List<Int?> {
+  var rng = random.new(1), height = 0
+  List.filled_by(size, _ => {
+    height += @lowest_step + rng.below(@highest_step - @lowest_step + 1)
+    if rng.below(100) < @missing_percent { none } else { some(height) }
+  })
+}
+
+// A steady climb, and then walks that range from barely rising to never falling. Some have steps so
+// small that they often tie, and some have missing readings.
+fn rising_walks() -> List<Walk> {
+  var rng = random.new(2)
+  var walks: List<Walk> = [
+    Walk { lowest_step: 1, highest_step: 1 },
+    Walk { lowest_step: -900, highest_step: 1100 },
+  ]
+
+  for turn in 0..8 {
+    spread = 1 + rng.below(4.pow(turn))
+    drift = 1 + rng.below(1 + 2 * spread / 3.pow(rng.below(6)))
+    walks.push(Walk {
+      lowest_step: drift - spread,
+      highest_step: drift + spread,
+      gaps: Gaps.all[turn % 2],
+      missing_percent: 3 * rng.below(2),
+    })
+  }
+
+  walks
+}
+
+data Stalled { after_readings: Int }
+
+// Calls `follow` for each reading, and says how long that took.
+fn time_each(readings: [Int?], follow: fn(Int?)) -> Duration {
+  start = Clock.monotonic()
+  for position, reading in readings {
+    follow(reading)
+    if position % 1000 == 0 and Clock.monotonic() - start > time_limit {
+      fail Stalled { after_readings: position }
+    }
+  }
+
+  Clock.monotonic() - start
+}
+
+fn time_alerts(readings: [Int?], gaps: Gaps) -> Text {
+  var tracker = Streaks<Int>.new(gaps), items = 0
+  tracker.set_repeats(false)
+  time = time_each(readings, reading => { items += tracker.add(reading).size })
+  "{items} alerts in {time.ms()} ms"
+}
+
+fn main() -> u8 {
+  [argument] = Env.args() else return usage()
+  size = Size.of(argument.to_int() else return usage()) else return usage()
+  for walk in rising_walks() {
+    Console.print("{walk}: {time_alerts(walk.readings(size), walk.gaps)}")
+  }
+
+  0
+}
+
+fn usage() -> u8 {
+  Log.line("usage: trends READINGS")
+  2
+}
