@@ -1,19 +1,15 @@
 # Notes
 
 ## Open questions about the spec
-- **With repeats off, should I still hear when a run that holds one record ties or breaks another?**
-  For now I do. The ticket would leave out every item about a run that already held a record, but
-  rule 5 says that I'm told of every record that's broken or tied. The ticket doesn't name that rule,
-  so the rule wins where they clash. Add 30, 30, 10, 35, 35. The first 35 takes the record above 30.
-  The second only extends that one, which is left out, but it also ties the two days at 30, which is
-  reported. None of the ticket's cases has such an item. To leave those out too, rule 5 has to change.
+None.
 
 ## Rules that must always hold
 1. The record run for any threshold is exactly the one that a full scan of my readings would find.
 2. No kept record is beaten on both length and level by another.
 3. A missing reading breaks or pauses runs as I chose, and never lengthens one.
 4. The best level for a length was really held for that long, and no higher level ever was.
-5. I'm told of every record that a reading breaks or ties, at every threshold, and of no other.
+5. I'm told of every record that a reading breaks or ties, at every threshold, and of no other. With
+   repeats off, that includes a run that holds another record already, even if it's every day.
 6. Every call ends, and none panics in a tracker's first 2^56 readings.
 7. I can release my program whatever ordered type my readings have. I can have claims of my own on
    code that calls a tracker too, unless that type contains itself.
@@ -30,6 +26,8 @@
     takes a few seconds at most. So does asking what's rare after every day of a century of highs.
 13. With repeats off, every item that I get is one that I'd have got, unchanged, with repeats on.
 14. Turning repeats off or on changes no record, no position and no answer to any lookup or question.
+15. With repeats off, a million readings that climb, steadily or as a random walk, give their news in
+    a few seconds.
 
 ## Other rules that a user would notice
 - Of two equally long runs, the earlier holds the record. So three days at 30 and, later, three days

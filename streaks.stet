@@ -132,7 +132,7 @@ pub fn Streaks.add(edit self, reading: T?) -> List<News<T>> {
   }
 
   report = if reading is some(value) and has_order(value) {
-    news.report_as_chosen(value, @arrivals, @current, @ended, @repeats)
+    news.report(value, @arrivals, @current, @ended, @repeats)
   } else {
     List<News<T>>()
   }

@@ -110,6 +110,14 @@ pub fn Current.highest_level(self, length: Int) -> T? {
   @starts.get(count - 1)?.level
 }
 
+// The level of the run for a threshold.
+pub fn Current.level_at(self, threshold: T) -> T? {
+  claim identical(result, @at(threshold)?.level)
+  claim if result is some(level) { is_among(level, @levels()) }
+
+  @starts.get(@count_below(threshold))?.level
+}
+
 // The level of the highest run that's below a threshold.
 pub fn Current.level_below(self, threshold: T) -> T? {
   claim not reaches(result, threshold)

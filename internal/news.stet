@@ -79,17 +79,24 @@ proof fn falling_takes_a_step<T: Ordered>(levels: [T], top: T) {
   }
 }
 
+// Whether there's an item for a threshold. With repeats off, a run that extends its own record has
+// none. A tie or a break always has one, even if its run holds a record at another threshold.
+spec fn is_told<T: Ordered + Copy>(before: Scan<T>, value: T, threshold: T, repeats: Bool) -> Bool {
+  makes_news(before, value, threshold) and (repeats or not before.is_going_record())
+}
+
 // The news that a value would make if it arrived now, from the highest band to the lowest.
 pub fn report<T: Ordered + Copy + Owned>(
   value: T,
   position: Int,
   current: Current<T>,
   ended: Board<T>,
+  repeats: Bool,
 ) -> List<News<T>> {
   require has_order(value)
   claim descends(result)
   claim every threshold: T {
-    makes_news(view(current, ended, threshold), value, threshold)
+    is_told(view(current, ended, threshold), value, threshold, repeats)
       == any item in result { item.covers(threshold) }
   }
 
@@ -100,6 +107,9 @@ pub fn report<T: Ordered + Copy + Owned>(
       }
     }
   }
+
+  // Skipping repeats changes no other item.
+  claim identical(result, as_chosen(walk(some(value), value, position, current, ended), repeats))
 
   var news = List<News<T>>(), ceiling: T? = value
   passes = current.size() + ended.size() + 1
@@ -117,7 +127,7 @@ pub fn report<T: Ordered + Copy + Owned>(
 
     invariant every threshold: T {
       if not reaches(ceiling, threshold)
-          and makes_news(view(current, ended, threshold), value, threshold) {
+          and is_told(view(current, ended, threshold), value, threshold, repeats) {
         any item in news { item.covers(threshold) }
       }
     }
@@ -125,74 +135,136 @@ pub fn report<T: Ordered + Copy + Owned>(
     invariant every threshold: T {
       every item in news {
         if item.covers(threshold) {
-          makes_news(view(current, ended, threshold), value, threshold)
+          is_told(view(current, ended, threshold), value, threshold, repeats)
             and item.is_true_of(view(current, ended, threshold), value, position)
         }
       }
     }
 
+    invariant identical(
+      news + as_chosen(walk(ceiling, value, position, current, ended), repeats),
+      as_chosen(walk(some(value), value, position, current, ended), repeats),
+    )
+
     up_to = ceiling else break
     proof falling_takes_a_step(levels, up_to)
-    run = continued(current.run_at(up_to), value, position)
-    holder = ended.longest_at(up_to)
-    if holder is some(record) and record.length > run.length {
-      // Lower thresholds have records that are at least as long, so skip to a run that could tie
-      // one.
-      ceiling = current.highest_level(record.length - 1)
-      continue
+    (found, next) = step(up_to, value, position, current, ended)
+    ceiling = next
+    item = found else continue
+    if repeats or item.outcome is not :extended {
+      news.push(item)
+    } else {
+      // A climb has a repeat for every reading so far, so those below this one aren't visited.
+      contender = next_contender(up_to, current, ended)
+      if contender is some(level) and is_at_least(level, up_to) { continue }
+      proof only_repeats_between(up_to, contender, value, position, current, ended)
+      ceiling = contender
     }
-
-    // The band ends where the current run changes, or the record that it has to be compared with.
-    outcome = outcome_of(run, holder)
-    next_rival = match outcome {
-      :tied(_) | :broke(_) => ended.level_below(up_to)
-      :first | :extended => ended.highest_level(run.length - 1)
-    }
-
-    above = higher(current.level_below(up_to), next_rival)
-    news.push(News { outcome, run, above, up_to })
-    ceiling = above
   }
 
   news
 }
 
-// The same news, but with repeats off it leaves out each run that extends its own record. A tie or
-// a break always has to be told, so it stays even if its run holds a record at another threshold.
-pub fn report_as_chosen<T: Ordered + Copy + Owned>(
+// The item for the band that ends at a threshold, if it has news, and the threshold to try next.
+fn step<T: Ordered + Copy + Owned>(
+  up_to: T,
   value: T,
   position: Int,
   current: Current<T>,
   ended: Board<T>,
-  repeats: Bool,
-) -> List<News<T>> {
-  require has_order(value)
-  claim descends(result)
-  claim every threshold: T {
-    before = view(current, ended, threshold)
-    (makes_news(before, value, threshold) and (repeats or not before.is_going_record()))
-      == any item in result { item.covers(threshold) }
+) -> (News<T>?, T?) {
+  run = continued(current.run_at(up_to), value, position)
+  holder = ended.longest_at(up_to)
+  if holder is some(record) and record.length > run.length {
+    // Lower thresholds have records that are at least as long, so skip to a run that could tie one.
+    return (none, current.highest_level(record.length - 1))
   }
 
+  // The band ends where the current run changes, or the record that it has to be compared with.
+  outcome = outcome_of(run, holder)
+  next_rival = match outcome {
+    :tied(_) | :broke(_) => ended.level_below(up_to)
+    :first | :extended => ended.highest_level(run.length - 1)
+  }
+
+  above = higher(current.level_below(up_to), next_rival)
+  (News { outcome, run, above, up_to }, above)
+}
+
+// The level of the highest run that's up against a record as long as the run at a threshold. Lower
+// runs are longer, so each one between those two holds its record.
+fn next_contender<T: Ordered + Copy + Owned>(top: T, current: Current<T>, ended: Board<T>) -> T? {
+  claim if result is some(level) { is_among(level, current.levels()) }
   claim every threshold: T {
-    every item in result {
-      if item.covers(threshold) {
-        item.is_true_of(view(current, ended, threshold), value, position)
-      }
+    if view(current, ended, top).is_going_record()
+        and at_least(top, threshold)
+        and not reaches(result, threshold) {
+      view(current, ended, threshold).is_going_record()
     }
   }
 
-  var news = report(value, position, current, ended)
-  if repeats { return news }
+  run = try current.run_at(top)
+  current.level_at(try ended.highest_level(run.length))
+}
 
-  spec all = news
-  news.retain(item => item.outcome is not :extended)
-  prove every item in news { item.outcome is not :extended }
-  prove every item in news {
-    any other in all { identical(item, other) }
+// All the items from a ceiling down, with no repeat skipped.
+spec fn walk<T: Ordered + Copy + Owned>(
+  ceiling: T?,
+  value: T,
+  position: Int,
+  current: Current<T>,
+  ended: Board<T>,
+) -> [News<T>] {
+  decreases steps_left(current.levels() + ended.levels(), ceiling)
+
+  up_to = ceiling else return []
+  if is_nan(up_to) { return [] }
+  proof falling_takes_a_step(current.levels() + ended.levels(), up_to)
+  (found, next) = step(up_to, value, position, current, ended)
+  rest = walk(next, value, position, current, ended)
+  if found is some(item) { [item] + rest } else { rest }
+}
+
+spec fn as_chosen<T: Ordered + Copy>(news: [News<T>], repeats: Bool) -> [News<T>] {
+  if repeats { news } else { news.filter(item => item.outcome is not :extended) }
+}
+
+proof fn only_repeats_between<T: Ordered + Copy + Owned>(
+  top: T,
+  landing: T?,
+  value: T,
+  position: Int,
+  current: Current<T>,
+  ended: Board<T>,
+) {
+  require not is_nan(top)
+  require if landing is some(level) { is_below(level, top) and is_among(level, current.levels()) }
+  require every threshold: T {
+    if at_least(top, threshold) and not reaches(landing, threshold) {
+      view(current, ended, threshold).is_going_record()
+    }
   }
 
-  news
+  decreases steps_left(current.levels() + ended.levels(), some(top))
+  claim identical(
+    as_chosen(walk(some(top), value, position, current, ended), false),
+    as_chosen(walk(landing, value, position, current, ended), false),
+  )
+
+  falling_takes_a_step(current.levels() + ended.levels(), top)
+  spec taken = step(top, value, position, current, ended)
+  prove view(current, ended, top).is_going_record()
+  prove taken.0 is some(item) and item.outcome is :extended
+  prove identical(
+    as_chosen(walk(some(top), value, position, current, ended), false),
+    as_chosen(walk(taken.1, value, position, current, ended), false),
+  )
+  if taken.1 is some(next) and not reaches(landing, next) {
+    only_repeats_between(next, landing, value, position, current, ended)
+  } else {
+    prove if landing is some(level) { reaches(current.level_below(top), level) }
+    prove identical(taken.1, landing)
+  }
 }
 
 // The run with one more reading, or a new one if none was going.
