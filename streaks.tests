@@ -306,6 +306,22 @@ test "one run can have a different precedent at each threshold" {
   expect heat.since_at(20) == waited(0, span(20, 13, 0, 12), none)
 }
 
+test "asked after each reading of a fall, only a rebound has a precedent" {
+  var price = Streaks<Int>.new(:pause_runs)
+  answers = [50, 40, 30, 45, 35].map(reading => {
+    price.add_quietly(reading)
+    price.since_at(reading) else panic("a run is going at the latest reading")
+  })
+
+  expect answers == [
+    waited(0, span(50, 1, 0, 0), none),
+    waited(0, span(40, 2, 0, 1), none),
+    waited(0, span(30, 3, 0, 2), none),
+    waited(2, span(45, 1, 3, 3), span(50, 1, 0, 0)),
+    waited(1, span(35, 2, 3, 4), span(40, 2, 0, 1)),
+  ]
+}
+
 test "a growing run's precedent moves back, until it takes the record" {
   var heat = series_a()
   record = span(31, 4, 0, 3)

@@ -1,7 +1,7 @@
 // Follows a million readings that trend. Each test takes seconds, and would run out of time if a
 // reading cost time in proportion to those before it.
 import random
-import streaks { News, Run, Streaks }
+import streaks { News, Run, Since, Streaks }
 
 const million = 1_000_000
 
@@ -36,4 +36,25 @@ test "with repeats off, a rising walk has the same news less the repeats" {
   }
 
   expect terse.arrivals == million
+}
+
+test "each reading of a steady fall is in a run with no precedent" {
+  set_time_limit(120s)
+  var price = Streaks<Int>.new(:pause_runs)
+  for position in 0..million {
+    reading = million - position
+    price.add_quietly(reading)
+    run = Run { level: reading, length: position + 1, first: 0, last: position }
+    expect price.since_at(reading) == Since { run, precedent: none, wait: 0 }
+  }
+}
+
+test "in a falling walk, a run has no precedent just when it holds the record" {
+  set_time_limit(120s)
+  var price = Streaks<Int>.new(:pause_runs)
+  for reading in random_walk(-1100, 900) {
+    price.add_quietly(reading)
+    since = price.since_at(reading) else panic("a run is going at the latest reading")
+    expect (since.precedent is none) == (price.longest_at(reading) == since.run)
+  }
 }
