@@ -22,6 +22,10 @@ fn Walk.readings(self, size: Size) -> List<Int?> {
   })
 }
 
+fn Walk.upside_down(self) -> Walk {
+  Walk { ..self, lowest_step: -@highest_step, highest_step: -@lowest_step }
+}
+
 // A steady climb, and then walks that range from barely rising to never falling. Some have steps so
 // small that they often tie, and some have missing readings.
 fn rising_walks() -> List<Walk> {
@@ -67,11 +71,27 @@ fn time_alerts(readings: [Int?], gaps: Gaps) -> Text {
   "{items} alerts in {time.ms()} ms"
 }
 
+// After each reading, asks for the longest since at its value, and when that run was last beaten.
+fn time_questions(readings: [Int?], gaps: Gaps) -> Text {
+  var tracker = Streaks<Int>.new(gaps), precedents = 0, longer = 0
+  time = time_each(readings, reading => {
+    tracker.add_quietly(reading)
+    if reading is some(value) and tracker.since_at(value) is some(since) {
+      if since.precedent is not none { precedents += 1 }
+      if tracker.latest_at(value, since.run.length + 1) is not none { longer += 1 }
+    }
+  })
+
+  "{precedents} precedents and {longer} longer runs in {time.ms()} ms"
+}
+
 fn main() -> u8 {
   [argument] = Env.args() else return usage()
   size = Size.of(argument.to_int() else return usage()) else return usage()
-  for walk in rising_walks() {
-    Console.print("{walk}: {time_alerts(walk.readings(size), walk.gaps)}")
+  for walk in rising_walks().flat_map(rising => [rising, rising.upside_down()]) {
+    readings = walk.readings(size)
+    alerts = time_alerts(readings, walk.gaps)
+    Console.print("{walk}: {alerts}; {time_questions(readings, walk.gaps)}")
   }
 
   0
