@@ -27,7 +27,7 @@ None.
 13. With repeats off, every item that I get is one that I'd have got, unchanged, with repeats on.
 14. Turning repeats off or on changes no record, no position and no answer to any lookup or question.
 15. With repeats off, a million readings that climb, steadily or as a random walk, give their news in
-    a few seconds.
+    a few seconds. So does asking for the longest since after each of a million that fall.
 
 ## Other rules that a user would notice
 - Of two equally long runs, the earlier holds the record. So three days at 30 and, later, three days

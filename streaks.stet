@@ -236,7 +236,7 @@ pub fn Streaks.latest_at(self, threshold: T, length: Int) -> Run<T>? {
   )
 
   if @current.run_at(threshold) is some(going) and going.length >= length { return going }
-  @past.latest_at(threshold, length)
+  @look_back(threshold, length)
 }
 
 // The longest since when? Returns the run that's going at a threshold, if there is one, with its
@@ -246,7 +246,7 @@ pub fn Streaks.since_at(self, threshold: T) -> Since<T>? {
   claim if result is some(answer) { answer.is_of(@scan(threshold).going, @precedent(threshold)) }
 
   going = try @current.run_at(threshold)
-  since.compare(going, @past.latest_at(threshold, going.length))
+  since.compare(going, @look_back(threshold, going.length))
 }
 
 // What's rare right now? Returns what `since_at` would, for every threshold whose wait is at least
@@ -267,4 +267,11 @@ pub fn Streaks.rarities(self, least_wait: Int) -> List<Rarity<T>> {
   claim rare.descends(result) and every band in result { band.covers(band.up_to) }
 
   rare.rarities(@current, @past, least_wait)
+}
+
+// Finds the most recent ended run that's high and long enough. If even the record is too short
+// there's none, which saves searching a past that may have a run for every reading.
+fn Streaks.look_back(self, threshold: T, length: Int) -> Run<T>? {
+  record = try @ended.longest_at(threshold)
+  if record.length < length { none } else { @past.latest_at(threshold, length) }
 }
