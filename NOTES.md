@@ -12,7 +12,8 @@ None.
    repeats off, that includes a run that holds another record already, even if it's every day.
 6. Every call ends, and none panics in a tracker's first 2^56 readings.
 7. I can release my program whatever ordered type my readings have. I can have claims of my own on
-   code that calls a tracker too, unless that type contains itself.
+   code that calls a tracker too, unless that type contains itself. Each way that README.md gives to
+   release my program works as it says.
 8. Every answer to "when did it last happen?", "the longest since when?" and "what's rare right
    now?" is exactly what a full scan of my readings would find. So "the longest since" never skips a
    more recent run that was as long.

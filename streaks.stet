@@ -12,6 +12,7 @@ import ./internal/rare
 import ./internal/run
 import ./internal/scan { Arrival, has_waited, last_ended, length_of, scan, stretch }
 import ./internal/since
+import ./internal/tree_list { max_size }
 
 // A stretch of readings in a row, with its `level` (its lowest reading), its `length`, and the
 // positions of its `first` and `last` readings.
@@ -143,6 +144,17 @@ pub fn Streaks.add(edit self, reading: T?) -> List<News<T>> {
 
 // Adds a reading as `add` does, but doesn't work out the news. Use it to load a history.
 pub fn Streaks.add_quietly(edit self, reading: T?) {
+  claim @gaps == old @gaps and identical(@history, old @history + [Arrival { reading }])
+  claim @repeats == old @repeats
+
+  @advance(reading)
+}
+
+// With its limit stated, this is proved once not to panic, so a user's claim that a function never
+// panics only has to count its adds. It's private, or a user under `must only panic explicitly`
+// would have to prove that limit too.
+fn Streaks.advance(edit self, reading: T?) {
+  require @arrivals < max_size
   claim @gaps == old @gaps and identical(@history, old @history + [Arrival { reading }])
   claim @repeats == old @repeats
 
