@@ -56,11 +56,24 @@ pub fn feed(edit t: Streaks<Int>, readings: [Int]) {
 }
 END
 
+# These are the calls that README.md doesn't rule out here.
+cat > src/strict.stet <<'END'
+must not panic
+
+import sport/streaks { Streaks }
+
+pub fn look_up(edit t: Streaks<Int>, x: Int) {
+  t.set_repeats(false)
+  _ = (t.longest_at(x), t.highest_for(x), t.current_at(x), t.latest_at(x, 2))
+}
+END
+
 cat > src/main.stet <<'END'
 import sport/streaks { Streaks }
 
 import ./claimed
 import ./explicit
+import ./strict
 
 fn feed(edit t: Streaks<Int>, x: Int) {
   require t.arrivals < 1_000_000
@@ -78,6 +91,7 @@ fn main() {
 
   claimed.feed_1(edit t, 2)
   explicit.feed(edit t, [3])
+  strict.look_up(edit t, 3)
 }
 END
 
