@@ -37,7 +37,7 @@ pub fn Board.size(self) -> Size { @records.size() }
 pub fn Board.longest_at(self, threshold: T) -> Run<T>? {
   claim identical(stretch(result), @at(threshold))
 
-  @records.get(@count_below(threshold))
+  @records.either_side(record => not is_at_least(record.level, threshold)).1
 }
 
 // The level of the highest record that has at least this many readings.
@@ -48,7 +48,7 @@ pub fn Board.highest_level(self, length: Int) -> T? {
 
   claim if result is some(level) { is_among(level, @levels()) }
 
-  @records.get(@count_lasting(length) - 1)?.level
+  @records.either_side(record => record.length >= length).0?.level
 }
 
 // The level of the highest record that's below a threshold.
@@ -61,7 +61,7 @@ pub fn Board.level_below(self, threshold: T) -> T? {
     }
   }
 
-  @records.get(@count_below(threshold) - 1)?.level
+  @records.either_side(record => not is_at_least(record.level, threshold)).0?.level
 }
 
 // Gives the run each record that it breaks, and drops the runs that are left with none. Runs have

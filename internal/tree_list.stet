@@ -89,6 +89,40 @@ pub fn TreeList.partition_point(self, passes: fn(T) -> Bool) -> Int {
   passed
 }
 
+// The last item that passes a test, and the first that doesn't. Those that pass have to come first.
+//
+// This counts nothing, so it has no guard, and a user can call the lookups under `must not panic`.
+pub fn TreeList.either_side(self, passes: fn(T) -> Bool) -> (read T?, read T?) {
+  claim any cut in 0..=@items().size {
+    identical(result.0, @items().get(cut - 1))
+      and identical(result.1, @items().get(cut))
+      and (cut == 0 or passes(@items()[cut - 1]))
+      and (cut == @items().size or not passes(@items()[cut]))
+  }
+
+  var rest: read TreeList<T> = self, before: read T? = none, after: read T? = none
+  spec var start = 0
+  while rest is :branch(branch) {
+    spec end = start + rest.items().size
+
+    invariant 0 <= start and end <= @items().size and identical(rest.items(), @items()[start..end])
+    invariant identical(before, @items().get(start - 1)) and identical(after, @items().get(end))
+    invariant start == 0 or passes(@items()[start - 1])
+    invariant end == @items().size or not passes(@items()[end])
+
+    if passes(branch.item) {
+      spec start += branch.left.items().size + 1
+      before = branch.item
+      rest = branch.right
+    } else {
+      after = branch.item
+      rest = branch.left
+    }
+  }
+
+  (before, after)
+}
+
 pub fn TreeList.list(self) -> List<T> {
   claim identical(result, @items())
 

@@ -38,5 +38,8 @@ test "it stays balanced as it grows at either end, and finds where a sorted list
     replace_in_both(edit tree, edit plain, at, at, if is_at_front { 299 - step } else { step })
   }
 
-  for limit in 0..=300 { expect tree.partition_point(item => item < limit) == limit }
+  for limit in 0..=300 {
+    expect tree.partition_point(item => item < limit) == limit
+    expect tree.either_side(item => item < limit) == (plain.get(limit - 1), plain.get(limit))
+  }
 }

@@ -13,7 +13,7 @@ stet add "$package" sport/streaks > added 2>&1
 cat added
 
 # The user is told of no call of `panic`, no loop that may not end, and no new guard.
-grep -q '^`sport/streaks` has 18 unproved guards that could panic\. ' added
+grep -q '^`sport/streaks` has 16 unproved guards that could panic\. ' added
 
 cat > src/main.stet <<'END'
 must only panic explicitly
