@@ -122,3 +122,21 @@ grep -qx '1 1' answers
 test "$(grep -cx '1 0 false 1' answers)" = 4
 test "$(grep -cx 'false 1 1' answers)" = 4
 test "$(grep -cx '0 alerts' answers)" = 4
+
+# A long array of floats, whose order is the hardest for the prover to follow.
+cat > src/main.stet <<'END'
+import sport/streaks { Run, Streaks }
+
+type Year = [F64; 365]
+
+fn ladder(t: Streaks<Year>) -> List<Run<Year>> {
+  claim result.size < 2 or result[0].level < result[1].level
+
+  t.records()
+}
+
+fn main() { Console.print("{ladder(Streaks<Year>.new(:pause_runs)).size}") }
+END
+
+stet release
+test "$(out/main)" = 0
