@@ -108,6 +108,9 @@ fn main() {
   track<List<F64>>([0.5])
   track<List<Season>>([season])
   track<Weather>(weather)
+  track<[F64; 365]>([0.5; 365])
+  track<[F32; 200]>([0.5; 200])
+  track<(Text, [F64; 1440])>(("north", [0.5; 1440]))
 
   var diary = Diary { tracker: Streaks.new(:break_runs), days: 0 }
   diary.note(["hot", "dry"])
@@ -119,9 +122,9 @@ stet release
 out/main > answers
 cat answers
 grep -qx '1 1' answers
-test "$(grep -cx '1 0 false 1' answers)" = 4
-test "$(grep -cx 'false 1 1' answers)" = 4
-test "$(grep -cx '0 alerts' answers)" = 4
+test "$(grep -cx '1 0 false 1' answers)" = 7
+test "$(grep -cx 'false 1 1' answers)" = 7
+test "$(grep -cx '0 alerts' answers)" = 7
 
 # A long array of floats, whose order is the hardest for the prover to follow.
 cat > src/main.stet <<'END'
