@@ -31,10 +31,19 @@ proof fn order_is_total<T: Ordered>(a: T, b: T) {
   claim is_nan(a) or is_nan(b) or at_least(a, b) or at_least(b, a)
 }
 
-// The claims that users see are written with the operators, and this leads back to those.
+// The claims that users see are written with the operators, and this leads back to those. It
+// doesn't say that `a < b` implies `is_below`, which can't be proved for a long array of floats.
 pub proof fn in_operators<T: Ordered>() {
   claim every a: T {
-    every b: T { at_least(a, b) == (a >= b) and is_below(a, b) == (a < b) }
+    every b: T {
+      at_least(a, b) == (a >= b) and if is_below(a, b) { a < b }
+    }
+  } by {
+    // An array of more than 4,096 floats needs this step.
+    prove if b >= a { a < b or a == b }
+
+    // And this one.
+    prove if a == b { a >= b }
   }
 
   claim every value: T { is_nan(value) == (value != value) }

@@ -109,6 +109,7 @@ fn main() {
   track<List<Season>>([season])
   track<Weather>(weather)
   track<[F64; 365]>([0.5; 365])
+  track<[F64; 8760]>([0.5; 8760])
   track<[F32; 200]>([0.5; 200])
   track<(Text, [F64; 1440])>(("north", [0.5; 1440]))
 
@@ -122,9 +123,9 @@ stet release
 out/main > answers
 cat answers
 grep -qx '1 1' answers
-test "$(grep -cx '1 0 false 1' answers)" = 7
-test "$(grep -cx 'false 1 1' answers)" = 7
-test "$(grep -cx '0 alerts' answers)" = 7
+test "$(grep -cx '1 0 false 1' answers)" = 8
+test "$(grep -cx 'false 1 1' answers)" = 8
+test "$(grep -cx '0 alerts' answers)" = 8
 
 # A long array of floats, whose order is the hardest for the prover to follow.
 cat > src/main.stet <<'END'
