@@ -99,9 +99,9 @@ steadily falling series keeps a run for every reading.
 | Call | Time |
 |-|-|
 | `add_quietly` | Logarithmic, amortized. The one call that clears out a batch goes through all the runs that are kept. |
-| `add` | That, and logarithmic again for each item of news, and at worst for each run that's going. It's the same with repeats off, since they're worked out and then dropped. |
+| `add` | That, and logarithmic again for each item of news, and at worst for each run that's going. With repeats off, runs that are well past their records are skipped together. |
 | `longest_at`, `highest_for`, `current_at` | Logarithmic. |
-| `latest_at`, `since_at` | Linear in the kept runs that are newer than the answer, or in all of them if there's none. |
+| `latest_at`, `since_at` | Logarithmic if no ended run is high and long enough. Otherwise, linear in the kept runs that are newer than the one that's found. |
 | `rarities` | At worst n log n in the runs that are kept or going, whatever the least wait. |
 
 In bench/main.stet, a million noisy readings load in under 0.2 s, or in 0.4 s with their news. A
@@ -110,10 +110,34 @@ is `rarities` with a million bands, at 0.2 s. Asking what's rare after every day
 unrounded highs takes 0.3 s in all. A century with no noise at all, in which each year is colder than
 the last, keeps nearly every run, and takes about 5 s.
 
-**On a series that trends upward, `add` can take quadratic time in all.** One reading can extend or
-tie thousands of records, and `add` lists them all. A steady climb of 40,000 readings makes 800
-million items of news, which takes about 40 s, with repeats on or off. `add_quietly` and the lookups
-stay fast.
+In bench/trends.stet, a million readings that climb, steadily or as a random walk, give their news in
+under 2 s with repeats off. A million that fall take about a second, with a `since_at` after each.
+
+### What's still slow
+**With repeats on, `add` takes quadratic time in all on a series that trends upward.** One reading can
+extend thousands of records, and `add` lists them all. A steady climb of 40,000 readings makes 800
+million items of news, which takes about 40 s. `add_quietly` stays fast on every shape.
+
+**With repeats off, `add` is slow** if a reading ties many records, or a climb goes back over old ones.
+
+| Shape | Readings | Time |
+|-|-|-|
+| Ever higher peaks with a dip after each, so that each peak ties all those before it | 20,000 | 4 s, for 50 million items. It's quadratic. |
+| The same climb twice | 1,000,000 | 7 to 9 s |
+| A fall, and then a climb back | 1,000,000 | 8 s |
+
+**Asking `since_at` after every reading takes quadratic time in all** if the precedents are far back,
+behind many runs that are kept. That happens when a long trend follows a longer spell at the same
+levels or higher, or a missing reading breaks a long fall. The same goes for `latest_at`.
+
+| Shape | 100,000 readings | 200,000 readings |
+|-|-|-|
+| The same fall twice | 1 s | 4 s |
+| A long plateau, one deep dip, and then a fall | 0.5 s | 2 s |
+| A fall, and then a climb back | 0.5 s | 2 s |
+| The same climb twice | 0.5 s | 2 s |
+
+Give bench/trends.stet the argument `slow` to time these.
 
 ## What's proved
 All of this is for readings of Int, F64 and Text, and for every series and threshold. A *full scan*
@@ -165,7 +189,8 @@ is the slow way to get an answer: go through every reading so far, for one thres
   plain model, and test/as_a_user.sh releases and runs a program with ten types.
 - That neighboring thresholds with the same run and outcome share one item of news is only tested.
 - The times under Cost are only measured. test/large.sh runs a million readings of ten shapes, and
-  three centuries. That a repeated pattern needs bounded memory is only tested.
+  three centuries, and test/trends.sh a million of each of twenty trends. That a repeated pattern
+  needs bounded memory is only tested.
 
 The tests also compare each call with a separate plain model (tests/model.tests), on Ints, on text,
 and on floats with NaNs, both zeros and the infinities.

@@ -1,5 +1,5 @@
 // Follows series that trend, reading by reading, and fails if one stalls. Its argument is the
-// number of readings in each.
+// number of readings in each, or `slow` for the shapes that README.md says are slow.
 import random
 import streaks { Gaps, Streaks }
 
@@ -49,6 +49,19 @@ fn rising_walks() -> List<Walk> {
   walks
 }
 
+type SlowShape = rising_peaks | two_climbs | fall_then_climb | two_falls | fall_after_plateau
+
+fn SlowShape.readings(self, size: Size) -> List<Int?> {
+  half = size / 2
+  List.filled_by(size, at => some(match self {
+    :rising_peaks => if at % 2 == 0 { at } else { 0 }
+    :two_climbs => if at < half { at } else { at - half }
+    :fall_then_climb => (at - half).abs()
+    :two_falls => if at < half { -at } else { half - at }
+    :fall_after_plateau => if at < half { 0 } else if at == half { -size } else { -at }
+  }))
+}
+
 data Stalled { after_readings: Int }
 
 // Calls `follow` for each reading, and says how long that took.
@@ -85,8 +98,40 @@ fn time_questions(readings: [Int?], gaps: Gaps) -> Text {
   "{precedents} precedents and {longer} longer runs in {time.ms()} ms"
 }
 
+fn time_since(readings: [Int?]) -> Text {
+  var tracker = Streaks<Int>.new(:pause_runs), precedents = 0
+  time = time_each(readings, reading => {
+    tracker.add_quietly(reading)
+    if reading is some(value) and tracker.since_at(value)?.precedent is not none { precedents += 1 }
+  })
+
+  "{precedents} precedents in {time.ms()} ms"
+}
+
+fn time_slow_shapes() {
+  for (shape, size) in [
+    (SlowShape.rising_peaks, 10_000),
+    (:rising_peaks, 20_000),
+    (:two_climbs, 1_000_000),
+    (:fall_then_climb, 1_000_000),
+  ] {
+    Console.print("{size} of {shape}: {time_alerts(shape.readings(Size(size)), :pause_runs)}")
+  }
+
+  for shape in [SlowShape.two_falls, :fall_after_plateau, :fall_then_climb, :two_climbs] {
+    for size in [100_000, 200_000] {
+      Console.print("{size} of {shape}: {time_since(shape.readings(Size(size)))}")
+    }
+  }
+}
+
 fn main() -> u8 {
   [argument] = Env.args() else return usage()
+  if argument == "slow" {
+    time_slow_shapes()
+    return 0
+  }
+
   size = Size.of(argument.to_int() else return usage()) else return usage()
   for walk in rising_walks().flat_map(rising => [rising, rising.upside_down()]) {
     readings = walk.readings(size)
@@ -98,6 +143,6 @@ fn main() -> u8 {
 }
 
 fn usage() -> u8 {
-  Log.line("usage: trends READINGS")
+  Log.line("usage: trends READINGS | slow")
   2
 }
