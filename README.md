@@ -200,11 +200,12 @@ Text too, through proved.stet.
 
 ## Releasing your program
 - **If you have a claim on code that calls a tracker,** whatever it's about, your release proves the
-  package's claims again for your type of reading. That takes up to about ten seconds, and
-  test/with_claims.sh tries it on lists and a wide record. It fails for a type that contains
-  itself, such as a tree, so keep those trackers away from your claims.
-- **`stet add` reports 18 unproved guards,** because it doesn't use the claims. Those checks stay at
+  package's claims again for your type of reading. That takes up to about fifteen seconds for each
+  type, and test/with_claims.sh tries it on lists, a wide record and arrays of up to 8,760 floats. It
+  fails for a type that contains itself, such as a tree, so keep those trackers away from your claims.
+- **`stet add` reports 16 unproved guards,** because it doesn't use the claims. Those checks stay at
   run time. For Int, F64 and Text it's proved that none fails in the first 2^56 readings.
 - **Code under `must not panic` can't call `add`, `add_quietly`, `records`, `since_at` or
   `rarities`,** because of those guards. Use `must only panic explicitly`. Or, on a function that
-  requires a limit on `arrivals`, write `claim never panics except ["deep recursion"]`.
+  requires a limit on `arrivals`, write `claim never panics except ["deep recursion"]`. That
+  function can add and ask several times, in any order. test/without_panics.sh tries all three ways.
