@@ -89,12 +89,18 @@ left out, and ties the two days at 30, which is reported.
 `above`, `up_to` and `covers`, as news does. Thresholds share a band exactly when they have the same
 run and the same precedent, so leaving a band out never widens another.
 
+## Restarting
+**A tracker can't be saved.** It can't be written to a file, and no call rebuilds one from its answers.
+If your program restarts, it has to keep every reading itself, missing ones included, and add them
+all again to a new tracker, in order. Use `add_quietly` for that, and make the same choices of gaps
+and repeats.
+
 ## Cost
-**Memory.** The readings aren't stored. A tracker keeps the records and the runs that are going, and
-there's at most one of each for every distinct value. It also keeps each ended run until a later one
-is as high and as long. Those are cleared out in batches, so it holds at most four times as many as
-were left last time, plus 32. A short pattern that's repeated for ever needs bounded memory, but a
-steadily falling series keeps a run for every reading.
+**Memory.** A tracker doesn't store the readings, so keep them yourself if you may restart. It keeps
+the records and the runs that are going, and there's at most one of each for every distinct value. It
+also keeps each ended run until a later one is as high and as long. Those are cleared out in batches,
+so it holds at most four times as many as were left last time, plus 32. A short pattern that's
+repeated for ever needs bounded memory, but a steadily falling series keeps a run for every reading.
 
 | Call | Time |
 |-|-|
