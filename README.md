@@ -133,8 +133,8 @@ million items of news, which takes about 40 s. `add_quietly` stays fast on every
 | A fall, and then a climb back | 1,000,000 | 8 s |
 
 **Asking `since_at` after every reading takes quadratic time in all** if the precedents are far back,
-behind many runs that are kept. That happens when a long trend follows a longer spell at the same
-levels or higher, or a missing reading breaks a long fall. The same goes for `latest_at`.
+behind many runs that are kept. That happens when a long trend follows as long a spell at the same
+levels or higher, or when a missing reading breaks a long fall in two. The same goes for `latest_at`.
 
 | Shape | 100,000 readings | 200,000 readings |
 |-|-|-|
