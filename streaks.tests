@@ -1,12 +1,57 @@
+// Worked examples of each call. tests/ has the comparisons with a plain model, and the long series.
+
+// ---- Trackers and their readings ----
+
 fn tracking<T: Ordered + Copy + Owned>(gaps: Gaps, readings: [T?]) -> Streaks<T> {
   var tracker = Streaks<T>.new(gaps)
   for reading in readings { tracker.add_quietly(reading) }
   tracker
 }
 
+fn without_repeats(gaps: Gaps) -> Streaks<Int> {
+  var tracker = Streaks<Int>.new(gaps)
+  tracker.set_repeats(false)
+  tracker
+}
+
+// Adds the readings, and returns all their news. An item's run ends at the reading that made it.
+fn hear(edit tracker: Streaks<Int>, readings: [Int?]) -> List<News<Int>> {
+  readings.flat_map(reading => tracker.add(reading))
+}
+
+// At 30 these have 4, 3, 1 and 2 readings, and the last is still going.
+fn four_spells() -> Streaks<Int> {
+  tracking<Int>(:break_runs, [31, 32, 33, 31, 20, 30, 34, 30, 20, 35, 20, 32, 33])
+}
+
+const with_gaps: List<Int?> = [30, none, 31, 10, none, 32, 33]
+
+data Result { wins: Int, margin: Int }
+Result is Ordered
+
+// ---- Short ways to write an answer, or pick one out ----
+
 fn span<T: Copy + Owned>(level: T, length: Int, first: Int, last: Int) -> Run<T> {
   Run { level, length, first, last }
 }
+
+fn told(above: Int?, up_to: Int, going: Run<Int>, outcome: Outcome<Int>) -> News<Int> {
+  News { outcome, run: going, above, up_to }
+}
+
+fn waited(wait: Int, going: Run<Int>, precedent: Run<Int>?) -> Since<Int> {
+  Since { run: going, precedent, wait }
+}
+
+fn rarity(above: Int?, up_to: Int, answer: Since<Int>) -> Rarity<Int> {
+  Rarity { since: answer, above, up_to }
+}
+
+fn outcome_at(news: [News<Int>], threshold: Int) -> Outcome<Int>? {
+  news.first_where(item => item.covers(threshold))?.outcome
+}
+
+// ---- Records ----
 
 test "each threshold has its own record" {
   heat = tracking<Int>(:break_runs, [31, 33, 30, 25, 35, 36, 28])
@@ -67,9 +112,6 @@ test "the highest and lowest values of a type are ordinary readings" {
   expect floats.longest_at(0.0)?.length == 3 and floats.longest_at(-F64.infinity())?.length == 4
 }
 
-data Result { wins: Int, margin: Int }
-Result is Ordered
-
 test "readings can be text, or a record of the user's" {
   words = tracking<Text>(:break_runs, ["pear", "plum", "fig", "quince"])
   expect words.longest_at("p") == span<Text>("pear", 2, 0, 1)
@@ -79,9 +121,7 @@ test "readings can be text, or a record of the user's" {
   expect season.longest_at(Result { wins: 1, margin: 0 }) == span(close, 2, 1, 2)
 }
 
-fn outcome_at(news: [News<Int>], threshold: Int) -> Outcome<Int>? {
-  news.first_where(item => item.covers(threshold))?.outcome
-}
+// ---- News ----
 
 test "the first reading sets the record for every threshold up to it" {
   var heat = Streaks<Int>.new(:break_runs)
@@ -138,20 +178,7 @@ test "a missing reading or a NaN changes no record, whichever call adds it" {
   expect after.current_at(30.0) == if gaps == :pause_runs { span(35.0, 3, 3, 5) } else { none }
 }
 
-fn without_repeats(gaps: Gaps) -> Streaks<Int> {
-  var tracker = Streaks<Int>.new(gaps)
-  tracker.set_repeats(false)
-  tracker
-}
-
-// Adds the readings, and returns all their news. An item's run ends at the reading that made it.
-fn hear(edit tracker: Streaks<Int>, readings: [Int?]) -> List<News<Int>> {
-  readings.flat_map(reading => tracker.add(reading))
-}
-
-fn told(above: Int?, up_to: Int, going: Run<Int>, outcome: Outcome<Int>) -> News<Int> {
-  News { outcome, run: going, above, up_to }
-}
+// ---- News without repeats ----
 
 test "with repeats off, a record is news once, and still grows" {
   var heat = without_repeats(:pause_runs)
@@ -216,7 +243,7 @@ test "after a missing reading, a paused run is a repeat and a new one isn't" {
   ]
 }
 
-// Here rule 5 in NOTES.md outranks "leave out the items about a run that already held a record".
+// Only extending a record is a repeat. Every tie and break is told (rule 5 in NOTES.md).
 test "with repeats off, a run that holds one record is still news when it ties or breaks another" {
   var heat = without_repeats(:pause_runs)
   _ = hear(edit heat, [30, 30, 10, 35])
@@ -254,12 +281,10 @@ test "with repeats off, one run can make news every day" {
   ]
 }
 
-fn series_a() -> Streaks<Int> {
-  tracking<Int>(:break_runs, [31, 32, 33, 31, 20, 30, 34, 30, 20, 35, 20, 32, 33])
-}
+// ---- Questions about the past ----
 
 test "the last time that it happened may be still going, or never have been a record" {
-  heat = series_a()
+  heat = four_spells()
   expect heat.latest_at(30, 4) == span(31, 4, 0, 3)
   expect heat.latest_at(30, 3) == span(30, 3, 5, 7)
   expect heat.latest_at(30, 2) == span(32, 2, 11, 12)
@@ -272,18 +297,8 @@ test "the last run reaches as far as its threshold allows" {
   expect heat.latest_at(31, 2) == span(35, 2, 0, 1) and heat.latest_at(30, 2) == span(30, 4, 0, 3)
 }
 
-test "a short pattern that's repeated needs no more memory as it goes on" {
-  patterns: List<List<Int?>> = [[7], [7, none], [30, 30, 10], [1, 2, 3, 4, none, 4, 2, 5, 3]]
-  pattern = patterns[each(0..patterns.size)]
-  var heat = Streaks<Int>.new(each(Gaps.all))
-  for at in 0..20_000 {
-    heat.add_quietly(pattern[at % pattern.size])
-    expect heat.past.runs.size + heat.ended.size() + heat.current.size() < 100
-  }
-}
-
 test "an old run that was never a record is remembered, however many lesser ones follow" {
-  var heat = series_a()
+  var heat = four_spells()
   for at in 0..5000 {
     heat.add_quietly(if at % 3 == 0 { 20 } else { 33 })
   }
@@ -291,12 +306,8 @@ test "an old run that was never a record is remembered, however many lesser ones
   expect heat.latest_at(30, 3) == span(30, 3, 5, 7) and heat.latest_at(34, 1) == span(35, 1, 9, 9)
 }
 
-fn waited(wait: Int, going: Run<Int>, precedent: Run<Int>?) -> Since<Int> {
-  Since { run: going, precedent, wait }
-}
-
 test "one run can have a different precedent at each threshold" {
-  heat = series_a()
+  heat = four_spells()
   pair = span(32, 2, 11, 12)
   expect heat.since_at(34) is none
   expect heat.since_at(33) == waited(2, span(33, 1, 12, 12), span(35, 1, 9, 9))
@@ -323,7 +334,7 @@ test "asked after each reading of a fall, only a rebound has a precedent" {
 }
 
 test "a growing run's precedent moves back, until it takes the record" {
-  var heat = series_a()
+  var heat = four_spells()
   record = span(31, 4, 0, 3)
   expect outcome_at(heat.add(30), 30) is none
   expect heat.since_at(30) == waited(3, span(30, 3, 11, 13), span(30, 3, 5, 7))
@@ -338,8 +349,6 @@ test "of equal runs, the latest is the precedent and the earliest is the record"
   expect heat.since_at(30) == waited(1, span(30, 2, 9, 10), span(30, 2, 6, 7))
   expect heat.records() == [span(10, 11, 0, 10), span(30, 2, 0, 1)]
 }
-
-const with_gaps: List<Int?> = [30, none, 31, 10, none, 32, 33]
 
 test "a wait counts missing readings, and a precedent can be paused by one" {
   heat = tracking(:pause_runs, with_gaps)
@@ -357,12 +366,8 @@ test "a missing reading that breaks runs leaves none going, and they're remember
   expect heat.rarities(0) == []
 }
 
-fn rarity(above: Int?, up_to: Int, answer: Since<Int>) -> Rarity<Int> {
-  Rarity { since: answer, above, up_to }
-}
-
 test "what's rare comes in bands, and leaving one out widens no other" {
-  heat = series_a()
+  heat = four_spells()
   pair = span(32, 2, 11, 12)
   bands: List<Rarity<Int>> = [
     rarity(32, 33, waited(2, span(33, 1, 12, 12), span(35, 1, 9, 9))),
@@ -402,4 +407,16 @@ test "a NaN threshold has no answer to the three questions" {
   heat = tracking<F64>(:break_runs, [35.0, 35.0, 30.0, 35.0])
   expect heat.latest_at(nan, 1) is none and heat.since_at(nan) is none
   expect heat.rarities(0).map(band => band.covers(nan)) == [false, false]
+}
+
+// ---- The tracker as a whole ----
+
+test "a short pattern that's repeated needs no more memory as it goes on" {
+  patterns: List<List<Int?>> = [[7], [7, none], [30, 30, 10], [1, 2, 3, 4, none, 4, 2, 5, 3]]
+  pattern = patterns[each(0..patterns.size)]
+  var heat = Streaks<Int>.new(each(Gaps.all))
+  for at in 0..20_000 {
+    heat.add_quietly(pattern[at % pattern.size])
+    expect heat.past.runs.size + heat.ended.size() + heat.current.size() < 100
+  }
 }
