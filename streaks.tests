@@ -121,6 +121,14 @@ test "readings can be text, or a record of the user's" {
   expect season.longest_at(Result { wins: 1, margin: 0 }) == span(close, 2, 1, 2)
 }
 
+test "a reading with a NaN inside it is missing, but such a threshold is compared like any other" {
+  nan = 0.0 / 0.0
+  pairs = tracking<(Int, F64)>(:break_runs, [(2, 1.0), (3, nan), (2, 5.0)])
+  expect pairs.longest_at((1, nan)) == span((2, 1.0), 1, 0, 0)
+  expect pairs.current_at((1, nan)) == span((2, 5.0), 1, 2, 2)
+  expect pairs.longest_at((2, nan)) is none and pairs.longest_at((3, 0.0)) is none
+}
+
 // ---- News ----
 
 test "the first reading sets the record for every threshold up to it" {
@@ -268,6 +276,17 @@ test "with repeats off, a climb still tells of the records that it passes on its
   expect count.add(35) == [told(30, 35, span(35, 1, 5, 5), :first)]
 }
 
+test "with repeats off, a climb that's made again ties all its records at the top" {
+  var count = without_repeats(:break_runs)
+  _ = hear(edit count, [10, 20, 30])
+  expect hear(edit count, [none, 10, 20]) == []
+  expect count.add(30) == [
+    told(20, 30, span(30, 1, 6, 6), :tied(span(30, 1, 2, 2))),
+    told(10, 20, span(20, 2, 5, 6), :tied(span(20, 2, 1, 2))),
+    told(none, 10, span(10, 3, 4, 6), :tied(span(10, 3, 0, 2))),
+  ]
+}
+
 test "with repeats off, one run can make news every day" {
   var count = without_repeats(:pause_runs)
   for reading in reverse 0..=1000 { count.add_quietly(reading) }
@@ -355,6 +374,16 @@ test "a wait counts missing readings, and a precedent can be paused by one" {
   expect heat.since_at(30) == waited(2, span(32, 2, 5, 6), span(30, 2, 0, 2))
 }
 
+test "missing readings before the first give no answer, and count toward its wait" {
+  var heat = tracking<Int>(each(Gaps.all), [none, none])
+  expect heat.latest_at(30, 1) is none and heat.since_at(30) is none and heat.rarities(0) == []
+
+  _ = heat.add(30)
+  answer = waited(2, span(30, 1, 2, 2), none)
+  expect heat.since_at(30) == answer
+  expect heat.rarities(2) == [rarity(none, 30, answer)] and heat.rarities(3) == []
+}
+
 test "a missing reading that breaks runs leaves none going, and they're remembered" {
   var heat = tracking(:break_runs, with_gaps)
   pair = span(32, 2, 5, 6)
@@ -410,6 +439,34 @@ test "a NaN threshold has no answer to the three questions" {
 }
 
 // ---- The tracker as a whole ----
+
+test "a tracker that's loaded quietly after a restart gives the same news" {
+  readings: List<Int?> = [31, none, 33, 20, 32]
+  var original = Streaks<Int>.new(:pause_runs), restarted = tracking(:pause_runs, readings)
+  _ = hear(edit original, readings)
+
+  day = span(34, 1, 5, 5)
+  pair = span(32, 2, 4, 5)
+  expected: List<News<Int>> = [
+    told(33, 34, day, :first),
+    told(32, 33, day, :tied(span(33, 1, 2, 2))),
+    told(31, 32, pair, :broke(span(33, 1, 2, 2))),
+    told(20, 31, pair, :tied(span(31, 2, 0, 2))),
+    told(none, 20, span(20, 5, 0, 5), :extended),
+  ]
+
+  expect original.add(34) == expected and restarted.add(34) == expected
+}
+
+test "a copy of a tracker goes its own way" {
+  var original = tracking<Int>(each(Gaps.all), [30, 30, 10])
+  var copied = copy original
+  _ = hear(edit copied, [35, 35, 35])
+  _ = original.add(20)
+  expect copied.arrivals == 6 and copied.longest_at(30) == span(35, 3, 3, 5)
+  expect original.arrivals == 4 and original.longest_at(30) == span(30, 2, 0, 1)
+  expect original.latest_at(35, 1) is none
+}
 
 test "a short pattern that's repeated needs no more memory as it goes on" {
   patterns: List<List<Int?>> = [[7], [7, none], [30, 30, 10], [1, 2, 3, 4, none, 4, 2, 5, 3]]

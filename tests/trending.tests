@@ -49,6 +49,15 @@ test "each reading of a steady fall is in a run with no precedent" {
   }
 }
 
+test "after a steady fall, the last time that it happened can be the oldest run of all" {
+  set_time_limit(120s)
+  var price = Streaks<Int>.new(:pause_runs)
+  for reading in reverse 1..=million { price.add_quietly(reading) }
+  expect price.latest_at(million, 1) == Run { level: million, length: 1, first: 0, last: 0 }
+  expect price.latest_at(million - 1, 2) == Run { level: million - 1, length: 2, first: 0, last: 1 }
+  expect price.latest_at(million, 2) is none
+}
+
 test "in a falling walk, a run has no precedent just when it holds the record" {
   set_time_limit(120s)
   var price = Streaks<Int>.new(:pause_runs)
