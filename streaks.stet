@@ -40,6 +40,9 @@ pub type Stretch<T> = scan.Stretch<T>
 pub type Gaps = break_runs | pause_runs
 
 // The record runs of a series of readings, which may be of any ordered type.
+//
+// It keeps runs in three parts. A run stays in `current` while it's going. When it ends it's given
+// to both `record_board` and `precedents`, and each drops those that it can never need again.
 pub type Streaks<T: Ordered + Copy + Owned> {
   pub readonly gaps: Gaps,
   // How many readings have arrived, with the missing ones. It's also the next one's position.
@@ -47,24 +50,27 @@ pub type Streaks<T: Ordered + Copy + Owned> {
   // Whether the news tells of a run that only extends its own record. It does in a new tracker.
   pub readonly repeats: Bool,
   current: Current<T>,
-  ended: Board<T>,
-  past: Past<T>,
+  // The longest ended run at each threshold, for the records and the news.
+  record_board: Board<T>,
+  // The latest ended run at each threshold and length, for the questions about the past.
+  precedents: Past<T>,
   history: ProofOnly<List<Arrival<T>>>,  // Only the claims have this, and it isn't stored.
 }
   claim @arrivals == @history.size
-  claim @current.size() + @ended.size() <= @current.readings <= @arrivals
-  // For every threshold, the two parts hold all that a full scan would know.
+  claim @current.size() + @record_board.size() <= @current.readings <= @arrivals
+  // For every threshold, `current` and the board have the two runs that a full scan would find.
   claim every threshold: T {
     found = scan(@history, @gaps, threshold)
     identical(@current.at(threshold), found.going)
-      and hides_within(@ended.at(threshold), found.finished, length_of(found.going))
+      and hides_within(@record_board.at(threshold), found.finished, length_of(found.going))
   }
-  claim @current.size() + @past.runs.size <= @current.readings
-  // The past also has parts of the run that's going, but those are all shorter than it.
+  claim @current.size() + @precedents.runs.size <= @current.readings
+  // The precedents have the latest ended run that it would find. They also have parts of the run
+  // that's going, but those are all shorter than it.
   claim every threshold: T {
     every length: Int {
       if not (@current.at(threshold) is some(going) and going.length > length) {
-        identical(@past.at(threshold, length), last_ended(@history, @gaps, threshold, length))
+        identical(@precedents.at(threshold, length), last_ended(@history, @gaps, threshold, length))
       }
     }
   }
@@ -90,8 +96,8 @@ pub fn Streaks.new(gaps: Gaps) -> Streaks<T> {
     arrivals: 0,
     repeats: true,
     current: Current.new(),
-    ended: Board.new(),
-    past: Past.new(),
+    record_board: Board.new(),
+    precedents: Past.new(),
     history: proof_only([]),
   }
 }
@@ -133,7 +139,7 @@ pub fn Streaks.add(edit self, reading: T?) -> List<News<T>> {
   }
 
   report = if reading is some(value) and has_order(value) {
-    news.report(value, @arrivals, @current, @ended, @repeats)
+    news.report(value, @arrivals, @current, @record_board, @repeats)
   } else {
     List<News<T>>()
   }
@@ -159,12 +165,9 @@ fn Streaks.advance(edit self, reading: T?) {
   claim @repeats == old @repeats
 
   if reading is some(value) and has_order(value) {
-    @current.retire_above(reading, edit @past)
-    @current.add(value, @arrivals, edit @ended)
+    @current.add(value, @arrivals, edit @record_board, edit @precedents)
   } else if @gaps == :break_runs {
-    @current.retire_above(none, edit @past)
-    @current.offer_all(edit @ended)
-    @current.clear()
+    @current.end_all(edit @record_board, edit @precedents)
   }
 
   @arrivals += 1
@@ -176,7 +179,7 @@ fn Streaks.advance(edit self, reading: T?) {
 pub fn Streaks.longest_at(self, threshold: T) -> Run<T>? {
   claim identical(stretch(result), @scan(threshold).record())
 
-  ended = @ended.longest_at(threshold)
+  ended = @record_board.longest_at(threshold)
   current = @current.run_at(threshold) else return ended
   if ended is some(holder) and holder.length >= current.length { holder } else { current }
 }
@@ -197,7 +200,7 @@ pub fn Streaks.highest_for(self, length: Int) -> Run<T>? {
     in_operators<T>()  // This keeps the proof short for a user's list or wide record.
   }
 
-  @longest_at(try higher(@ended.highest_level(length), @current.highest_level(length)))
+  @longest_at(try higher(@record_board.highest_level(length), @current.highest_level(length)))
 }
 
 // Returns each run that holds the record for some threshold, from the lowest level to the highest.
@@ -223,7 +226,7 @@ pub fn Streaks.records(self) -> List<Run<T>> {
     in_operators<T>()  // This keeps the proof short for a user's list or wide record.
   }
 
-  var board = copy @ended
+  var board = copy @record_board
   @current.offer_all(edit board)
   board.list()
 }
@@ -278,12 +281,12 @@ pub fn Streaks.rarities(self, least_wait: Int) -> List<Rarity<T>> {
 
   claim rare.descends(result) and every band in result { band.covers(band.up_to) }
 
-  rare.rarities(@current, @past, least_wait)
+  rare.rarities(@current, @precedents, least_wait)
 }
 
 // Finds the most recent ended run that's high and long enough. If even the record is too short
 // there's none, which saves searching a past that may have a run for every reading.
 fn Streaks.look_back(self, threshold: T, length: Int) -> Run<T>? {
-  record = try @ended.longest_at(threshold)
-  if record.length < length { none } else { @past.latest_at(threshold, length) }
+  record = try @record_board.longest_at(threshold)
+  if record.length < length { none } else { @precedents.latest_at(threshold, length) }
 }

@@ -474,6 +474,6 @@ test "a short pattern that's repeated needs no more memory as it goes on" {
   var heat = Streaks<Int>.new(each(Gaps.all))
   for at in 0..20_000 {
     heat.add_quietly(pattern[at % pattern.size])
-    expect heat.past.runs.size + heat.ended.size() + heat.current.size() < 100
+    expect heat.precedents.runs.size + heat.record_board.size() + heat.current.size() < 100
   }
 }

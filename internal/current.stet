@@ -51,25 +51,22 @@ pub spec fn hides_within<T: Copy>(now: Stretch<T>?, before: Stretch<T>?, limit: 
   identical(now, before) or length_of(before) < length_of(now) < limit
 }
 
-// How the past changes for one threshold and length. Where the run carries on, the past only gains
-// parts of it.
-pub spec fn is_retired<T: Copy>(
-  now: Stretch<T>?,
-  before: Stretch<T>?,
+// How the past changes for one threshold. It gains the run that was going there if that has ended,
+// and only parts of it if it carries on.
+pub spec fn is_retired<T: Ordered + Copy + Owned>(
+  now: Past<T>,
+  before: Past<T>,
+  threshold: T,
   going: Stretch<T>?,
-  length: Int,
   carries_on: Bool,
 ) -> Bool {
-  if going is some(run) and run.length >= length {
-    carries_on or identical(now, going)
-  } else {
-    identical(now, before)
+  every length: Int {
+    if going is some(run) and run.length >= length {
+      carries_on or identical(now.at(threshold, length), going)
+    } else {
+      identical(now.at(threshold, length), before.at(threshold, length))
+    }
   }
-}
-
-// How many runs a value would continue.
-pub spec fn Current.count_up_to(self, value: T?) -> Int {
-  @starts.find_where(start => not reaches(value, start.level)) else @starts.size
 }
 
 pub fn Current.new() -> Current<T> {
@@ -131,12 +128,14 @@ pub fn Current.level_below(self, threshold: T) -> T? {
   @starts.get(@count_below(threshold) - 1)?.level
 }
 
-// Continues the runs at or below the value, and ends the others, which are offered to the board.
-pub fn Current.add(edit self, value: T, position: Int, edit board: Board<T>) {
+// Continues the runs at or below the value, and ends the others. Each that ends goes to the board
+// and to the past. The highest goes first, since the past needs a run to follow its higher parts.
+pub fn Current.add(edit self, value: T, position: Int, edit board: Board<T>, edit past: Past<T>) {
   require has_order(value), position >= 0, @size() + board.size() <= max_size
+  require @size() + past.runs.size <= max_size
   claim @readings == old @readings + 1
-  claim @size() <= (old self).count_up_to(value) + 1
   claim @size() + board.size() <= (old self).size() + (old board).size() + 1
+  claim @size() + past.runs.size <= (old self).size() + old past.runs.size + 1
   claim every threshold: T {
     if at_least(value, threshold) {
       identical(@at(threshold), some(grown((old self).at(threshold), value, position)))
@@ -153,12 +152,17 @@ pub fn Current.add(edit self, value: T, position: Int, edit board: Board<T>) {
     }
   }
 
+  claim every threshold: T {
+    is_retired(past, old past, threshold, (old self).at(threshold), at_least(value, threshold))
+  }
+
   var next = Start { level: value, first: position, earlier_readings: @readings }
   while @starts.last() is some(top) and is_at_least(top.level, value) {
     spec all = old @starts
 
-    // Each run that goes on the board has left the stack, so the board always has room.
+    // Each run that ends has left the stack, so the board and the past always have room.
     invariant @starts.size + board.size() <= all.size + (old board).size()
+    invariant @starts.size + past.runs.size <= all.size + old past.runs.size
     invariant @starts.size <= all.size and identical(@starts, all[..@starts.size])
     invariant every i in @starts.size..all.size { at_least(all[i].level, value) }
     invariant if @starts.size == all.size {
@@ -180,7 +184,21 @@ pub fn Current.add(edit self, value: T, position: Int, edit board: Board<T>) {
       }
     }
 
-    if not is_at_least(value, top.level) { board.offer(@run_from(top)) }
+    invariant every threshold: T {
+      is_retired(
+        past,
+        old past,
+        threshold,
+        (old self).at(threshold),
+        at_least(value, threshold) or reaches(@starts.last()?.level, threshold),
+      )
+    }
+
+    if not is_at_least(value, top.level) {
+      ended = @run_from(top)
+      board.offer(ended)
+      past.add(ended)
+    }
 
     // The run at the new value's level reaches back over this one.
     next.first = top.first
@@ -191,6 +209,38 @@ pub fn Current.add(edit self, value: T, position: Int, edit board: Board<T>) {
   @starts.push(next)
   @readings += 1
   @last = position
+}
+
+// Ends every run. Each goes to the board and to the past, highest first, as it does in `add`.
+pub fn Current.end_all(edit self, edit board: Board<T>, edit past: Past<T>) {
+  require @size() + board.size() <= max_size, @size() + past.runs.size <= max_size
+  claim @size() == 0 and @readings == old @readings
+  claim board.size() <= (old board).size() + (old self).size()
+  claim past.runs.size <= old past.runs.size + (old self).size()
+  claim every threshold: T {
+    going = (old self).at(threshold)
+    @at(threshold) is none
+      and identical(board.at(threshold), longer((old board).at(threshold), going))
+      and is_retired(past, old past, threshold, going, false)
+  }
+
+  @offer_all(edit board)
+  for at, start in reverse @starts {
+    invariant past.runs.size + at <= old past.runs.size + @size()
+    invariant every threshold: T {
+      is_retired(
+        past,
+        old past,
+        threshold,
+        @at(threshold),
+        at > 0 and at_least(@starts[at - 1].level, threshold),
+      )
+    }
+
+    past.add(@run_from(start))
+  }
+
+  @starts.clear()
 }
 
 // Offers every run to the board, as it stands now.
@@ -217,48 +267,6 @@ pub fn Current.offer_all(self, edit board: Board<T>) {
 
     board.offer(@run_from(start))
   }
-}
-
-// Adds the runs that a value would end to the past. With no value, that's all of them.
-pub fn Current.retire_above(self, value: T?, edit past: Past<T>) {
-  require @size() + past.runs.size <= max_size
-  claim past.runs.size <= old past.runs.size + @size() - @count_up_to(value)
-  claim every threshold: T {
-    every length: Int {
-      is_retired(
-        past.at(threshold, length),
-        (old past).at(threshold, length),
-        @at(threshold),
-        length,
-        reaches(value, threshold),
-      )
-    }
-  }
-
-  for at, start in reverse @starts {
-    invariant past.runs.size + at <= old past.runs.size + @size()
-    invariant every threshold: T {
-      every length: Int {
-        is_retired(
-          past.at(threshold, length),
-          (old past).at(threshold, length),
-          @at(threshold),
-          length,
-          at > 0 and at_least(@starts[at - 1].level, threshold),
-        )
-      }
-    }
-
-    if value is some(floor) and is_at_least(floor, start.level) { return }
-    past.add(@run_from(start))
-  }
-}
-
-pub fn Current.clear(edit self) {
-  claim @size() == 0 and @readings == old @readings
-  claim every threshold: T { @at(threshold) is none }
-
-  @starts.clear()
 }
 
 fn Current.count_below(self, threshold: T) -> Int {
