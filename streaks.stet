@@ -10,7 +10,7 @@ import ./internal/order { has_order, higher, in_operators }
 import ./internal/past { Past }
 import ./internal/rare
 import ./internal/run
-import ./internal/scan { Arrival, has_waited, last_ended, length_of, scan, stretch }
+import ./internal/scan { Arrival, has_waited, last_ended, length_of, reaches, scan, stretch }
 import ./internal/since
 import ./internal/tree_list { max_size }
 
@@ -200,7 +200,14 @@ pub fn Streaks.highest_for(self, length: Int) -> Run<T>? {
     in_operators<T>()  // This keeps the proof short for a user's list or wide record.
   }
 
-  @longest_at(try higher(@record_board.highest_level(length), @current.highest_level(length)))
+  level = higher(@record_board.highest_level(length), @current.highest_level(length))
+
+  // That's the highest threshold whose record is long enough. Saying so keeps the proof short.
+  prove every threshold: T {
+    reaches(level, threshold) == (length_of(@scan(threshold).record()) >= max(length, 1))
+  }
+
+  @longest_at(try level)
 }
 
 // Returns each run that holds the record for some threshold, from the lowest level to the highest.

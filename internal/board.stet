@@ -34,7 +34,7 @@ pub fn Board.new() -> Board<T> {
 
 pub fn Board.size(self) -> Size { @records.size() }
 
-pub fn Board.longest_at(self, threshold: T) -> Run<T>? {
+pub fn Board.longest_at(self, threshold: T) -> read Run<T>? {
   claim identical(stretch(result), @at(threshold))
 
   @records.either_side(record => not is_at_least(record.level, threshold)).1
@@ -80,8 +80,7 @@ internal fn Board.offer(edit self, run: Run<T>) {
     )
   }
 
-  at = @count_below(run.level)
-  if @records.get(at) is some(holder) and holder.length >= run.length { return }
+  if @longest_at(run.level) is some(holder) and holder.length >= run.length { return }
 
   start = @count_lasting(run.length)
   end = @records.partition_point(record => is_at_least(run.level, record.level))
@@ -94,13 +93,6 @@ pub fn Board.list(self) -> List<Run<T>> {
   claim every threshold: T { identical(first_at(result, threshold), @at(threshold)) }
 
   @records.list()
-}
-
-fn Board.count_below(self, threshold: T) -> Int {
-  claim 0 <= result <= @records.items().size
-  claim every i, record in @records.items() { at_least(record.level, threshold) == (i >= result) }
-
-  @records.partition_point(record => not is_at_least(record.level, threshold))
 }
 
 fn Board.count_lasting(self, length: Int) -> Int {
