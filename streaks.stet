@@ -3,6 +3,7 @@
 
 pub module
 
+import ./internal/band { descends }
 import ./internal/board { Board, first_at, is_staircase }
 import ./internal/current { Current, hides_within }
 import ./internal/news
@@ -116,7 +117,7 @@ pub fn Streaks.set_repeats(edit self, is_on: Bool) {
 pub fn Streaks.add(edit self, reading: T?) -> List<News<T>> {
   claim @gaps == old @gaps and identical(@history, old @history + [Arrival { reading }])
   claim @repeats == old @repeats
-  claim news.descends(result)
+  claim descends(result, news.band_of)
 
   // There's news for exactly the thresholds whose records were broken or tied, and it's true.
   // Only with repeats on does that include a run passing its own record.
@@ -286,7 +287,7 @@ pub fn Streaks.rarities(self, least_wait: Int) -> List<Rarity<T>> {
     }
   }
 
-  claim rare.descends(result) and every band in result { band.covers(band.up_to) }
+  claim descends(result, rare.band_of) and every band in result { band.covers(band.up_to) }
 
   rare.rarities(@current, @precedents, least_wait)
 }

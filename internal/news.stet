@@ -8,6 +8,7 @@
 // long enough. If the run is a repeat that isn't wanted, it skips to one that may not be a repeat.
 part news_proof
 
+import ./band { Band, descends, is_between }
 import ./board { Board }
 import ./current { Current }
 import ./order { at_least, has_order, higher, is_among, is_at_least, is_below, is_nan }
@@ -29,9 +30,7 @@ pub data News<T: Ordered> {
 }
 
 // Whether this news is about the record for a threshold.
-pub fn News.covers(self, threshold: T) -> Bool {
-  is_at_least(@up_to, threshold) and not (@above is some(floor) and is_at_least(floor, threshold))
-}
+pub fn News.covers(self, threshold: T) -> Bool { is_between(threshold, @above, @up_to) }
 
 // The item for the band that ends at a threshold, if there's one to tell, and the threshold to try
 // next.
@@ -107,7 +106,7 @@ pub fn report<T: Ordered + Copy + Owned>(
   repeats: Bool,
 ) -> List<News<T>> {
   require has_order(value)
-  claim descends(result)
+  claim descends(result, band_of)
   claim tells_all_above(result, none, value, current, board, repeats)
   claim tells_the_truth(result, value, position, current, board, repeats)
 
@@ -122,7 +121,7 @@ pub fn report<T: Ordered + Copy + Owned>(
   for pass in 0..passes {
     invariant steps_left(current.levels() + board.levels(), ceiling) <= passes - pass
     invariant if ceiling is some(top) { not is_nan(top) and at_least(value, top) }
-    invariant descends(news) and is_all_above(news, ceiling)
+    invariant descends(news, band_of) and is_all_above(news, ceiling)
     invariant tells_all_above(news, ceiling, value, current, board, repeats)
     invariant tells_the_truth(news, value, position, current, board, repeats)
     invariant identical(
@@ -167,11 +166,6 @@ pub spec fn News.is_true_of<T: Ordered + Copy>(
   }
 }
 
-// Whether no band is empty, and each is wholly below those before it.
-pub spec fn descends<T: Ordered + Copy>(news: [News<T>]) -> Bool {
-  every j in 0..news.size {
-    news[j].covers(news[j].up_to)
-      and (if news[j].above is some(floor) { is_below(floor, news[j].up_to) })
-      and every i in 0..j { reaches(news[i].above, news[j].up_to) }
-  }
+pub spec fn band_of<T: Ordered + Copy>(item: News<T>) -> Band<T> {
+  Band { above: item.above, up_to: item.up_to }
 }

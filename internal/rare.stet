@@ -2,9 +2,10 @@
 //
 // Looking through all the past for each run that's going would take quadratic time. So those runs
 // are halved again and again, and each half is given only the earlier runs that could matter to it.
+import ./band { Band, descends, is_above, is_between }
 import ./board { first_at, is_staircase }
 import ./current { Current }
-import ./order { at_least, is_at_least, is_below, is_nan }
+import ./order { at_least, is_at_least, is_nan }
 import ./past { Past, is_sound, last_at, newer_runs_come_first, qualifies }
 import ./run { Run }
 import ./scan { Stretch, has_waited, length_of, reaches, stretch }
@@ -18,13 +19,7 @@ pub data Rarity<T: Ordered> {
 }
 
 // Whether this is the answer for a threshold.
-pub fn Rarity.covers(self, threshold: T) -> Bool {
-  is_at_least(@up_to, threshold) and is_above(threshold, @above)
-}
-
-fn is_above<T: Ordered>(level: T, floor: T?) -> Bool {
-  not (floor is some(value) and is_at_least(value, level))
-}
+pub fn Rarity.covers(self, threshold: T) -> Bool { is_between(threshold, @above, @up_to) }
 
 spec fn precedent_at<T: Ordered + Copy>(
   going: [Run<T>],
@@ -34,16 +29,8 @@ spec fn precedent_at<T: Ordered + Copy>(
   last_at(earlier, threshold, length_of(first_at(going, threshold)))
 }
 
-// Whether the band has some threshold, and its floor isn't a NaN.
-spec fn Rarity.is_proper(self) -> Bool {
-  not is_nan(@up_to) and if @above is some(floor) { is_below(floor, @up_to) }
-}
-
-// Whether no band is empty, and each is wholly below those before it.
-pub spec fn descends<T: Ordered + Copy>(bands: [Rarity<T>]) -> Bool {
-  every j in 0..bands.size {
-    bands[j].is_proper() and every i in 0..j { reaches(bands[i].above, bands[j].up_to) }
-  }
+pub spec fn band_of<T: Ordered + Copy>(rarity: Rarity<T>) -> Band<T> {
+  Band { above: rarity.above, up_to: rarity.up_to }
 }
 
 // Whether the band has all the thresholds that have its answer, and no others.
@@ -115,7 +102,7 @@ pub fn rarities<T: Ordered + Copy + Owned>(
   past: Past<T>,
   least_wait: Int,
 ) -> List<Rarity<T>> {
-  claim descends(result)
+  claim descends(result, band_of)
   claim every band in result { band.since.wait >= least_wait }
   claim every threshold: T {
     run = current.at(threshold)
@@ -145,7 +132,7 @@ type Search<T: Ordered + Copy + Owned> {
   bands: List<Rarity<T>>,
 }
   claim if @floor is some(level) { not is_nan(level) }
-  claim every band in @bands { band.is_proper() and reaches(@floor, band.up_to) }
+  claim every band in @bands { band_of(band).is_proper() and reaches(@floor, band.up_to) }
   claim every band in @bands {
     band.since.wait >= @least_wait and band.is_exact(@going, @earlier)
   }
