@@ -184,7 +184,7 @@ is the slow way to get an answer: go through every reading so far, for one thres
 - A threshold is in exactly one band of `rarities` if `since_at` gives it a long enough wait, and else
   in none. That band has the same answer, and `covers` agrees with its `above` and `up_to`.
 
-**That calls return** (proved.stet and internal/proved.stet)
+**That calls return** (proved.stet and internal/tree_never_panics.stet)
 - Every call ends, and none panics in a tracker's first 2^56 readings.
 - The tree of records stays balanced, so its recursions go no more than 135 levels down. The one in
   `rarities` goes no more than 56.

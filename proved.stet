@@ -1,4 +1,5 @@
-// This file is only here for its proofs, and the package's users can't import it.
+// Claims about what a user sees across several calls, and that every call returns. It also has all
+// the package's claims proved for Int, F64 and Text. The package's users can't import it.
 
 must terminate
 
@@ -6,6 +7,7 @@ import ./internal/board { first_at, is_staircase }
 import ./internal/order { in_operators }
 import ./internal/scan { stretch }
 import ./internal/scan_rules { use_every_lemma }
+import ./internal/tree_never_panics
 import ./streaks { News, Rarity, Run, Since, Streaks }
 
 // A missing reading makes no news, changes no record, and ends or keeps each run as the user chose.
@@ -240,39 +242,32 @@ fn ask_what_is_rare<T: Ordered + Copy + Owned>(
 // Past this, a count could overflow.
 const max_arrivals = 1 << 56
 
-// No call panics, whatever the tracker has been given so far. The only recursions are the tree's,
-// and internal/proved.stet shows that they fit on the stack.
+// No call panics, whatever the tracker has been given so far, except for adding past the limit. The
+// recursion in `rarities` counts down from 56. The only others are the tree's, and
+// internal/tree_never_panics.stet shows that they fit on the stack.
 fn use_everything<T: Ordered + Copy + Owned>(
   edit tracker: Streaks<T>,
   reading: T?,
   threshold: T,
-  length: Int,
+  number: Int,
 ) {
-  proved require tracker.arrivals < max_arrivals
   claim never panics except ["deep recursion"]
-
-  // This has the lemmas about the scan proved for T.
-  proof use_every_lemma<T>([], tracker.gaps, threshold)
 
   _ = Streaks<T>.new(tracker.gaps)
   _ = tracker.longest_at(threshold)
   _ = tracker.current_at(threshold)
-  _ = tracker.highest_for(length)
+  _ = tracker.highest_for(number)
   _ = tracker.records()
-
-  var quiet = copy tracker
-  quiet.set_repeats(not tracker.repeats)
-  quiet.add_quietly(reading)
-  for news in tracker.add(reading) { _ = news.covers(threshold) }
-}
-
-// Nor does any of the three questions. The recursion in `rarities` counts down from 56.
-fn ask_everything<T: Ordered + Copy + Owned>(tracker: Streaks<T>, threshold: T, number: Int) {
-  claim never panics except ["deep recursion"]
-
   _ = tracker.latest_at(threshold, number)
   _ = tracker.since_at(threshold)
   for band in tracker.rarities(number) { _ = band.covers(threshold) }
+
+  var quiet = copy tracker
+  quiet.set_repeats(not tracker.repeats)
+  if tracker.arrivals < max_arrivals {
+    quiet.add_quietly(reading)
+    for news in tracker.add(reading) { _ = news.covers(threshold) }
+  }
 }
 
 // A generic function is only proved for the types that it's called with.
@@ -283,6 +278,9 @@ fn prove_for<T: Ordered + Copy + Owned>(
   threshold: T,
   length: Int,
 ) {
+  // This has the lemmas about the scan proved for T.
+  proof use_every_lemma<T>([], tracker.gaps, threshold)
+
   var used = copy tracker, missed = copy tracker, told = copy tracker
   _ = hear_the_news(edit told, reading, threshold)
   _ = hear_it_both_ways(tracker, reading)
@@ -293,8 +291,7 @@ fn prove_for<T: Ordered + Copy + Owned>(
 
   _ = ask_since_when(tracker, threshold)
   _ = ask_what_is_rare(tracker, length, threshold)
-  ask_everything(tracker, threshold, length)
-  if tracker.arrivals < max_arrivals { use_everything(edit used, reading, threshold, length) }
+  use_everything(edit used, reading, threshold, length)
   if not (reading is some(value) and value == value) {
     _ = miss_a_reading(edit missed, reading, is_quiet, threshold, length)
   }
