@@ -33,6 +33,22 @@ spec fn happened<T: Ordered>(run: Stretch<T>, history: [Arrival<T>], gaps: Gaps)
     )
 }
 
+// Whether there's a reading at both positions, and nothing from one to the other would end a run.
+spec fn is_a_spell<T: Ordered>(
+  history: [Arrival<T>],
+  gaps: Gaps,
+  threshold: T,
+  first: Int,
+  last: Int,
+) -> Bool {
+  0 <= first <= last < history.size
+    and not is_missing(history[first])
+    and not is_missing(history[last])
+    and is_unbroken(history[first..last + 1], gaps, threshold)
+}
+
+// ---- The record ----
+
 // No run is made up. Its level is its lowest reading, and its length counts no missing one.
 proof fn runs_really_happened<T: Ordered + Copy>(history: [Arrival<T>], gaps: Gaps, threshold: T) {
   spec found = scan(history, gaps, threshold)
@@ -94,71 +110,7 @@ proof fn the_earliest_holds_the_record<T: Ordered + Copy>(
   }
 }
 
-// With :break_runs, the run that's going is all the readings since the last that was low or
-// missing.
-proof fn a_gap_breaks_the_run<T: Ordered + Copy>(history: [Arrival<T>], threshold: T) {
-  claim match scan(history, :break_runs, threshold).going {
-    some(run) => 0 <= run.first <= run.last
-      and run.last == history.size - 1
-      and run.length == history.size - run.first
-      and (run.first == 0 or not is_hit(history[run.first - 1], threshold))
-      and every at in run.first..history.size { is_hit(history[at], threshold) }
-    none => history.is_empty() or not is_hit(history[history.size - 1], threshold)
-  }
-
-  if not history.is_empty() { a_gap_breaks_the_run(history[..history.size - 1], threshold) }
-}
-
-// With :pause_runs, a reading is in the run that's going if it's high enough and none since was
-// low.
-proof fn a_gap_pauses_the_run<T: Ordered + Copy>(
-  history: [Arrival<T>],
-  threshold: T,
-  position: Int,
-) {
-  require 0 <= position < history.size, not is_missing(history[position])
-  claim (scan(history, :pause_runs, threshold).going is some(run)
-      and run.first <= position <= run.last)
-    == every at in position..history.size {
-      is_missing(history[at]) or is_hit(history[at], threshold)
-    }
-
-  runs_really_happened(history[..history.size - 1], :pause_runs, threshold)
-  if position < history.size - 1 {
-    a_gap_pauses_the_run(history[..history.size - 1], threshold, position)
-  }
-}
-
-// Whether there's a reading at both positions, and nothing from one to the other would end a run.
-spec fn is_a_spell<T: Ordered>(
-  history: [Arrival<T>],
-  gaps: Gaps,
-  threshold: T,
-  first: Int,
-  last: Int,
-) -> Bool {
-  0 <= first <= last < history.size
-    and not is_missing(history[first])
-    and not is_missing(history[last])
-    and is_unbroken(history[first..last + 1], gaps, threshold)
-}
-
-// A run that has ended isn't made up either.
-proof fn ended_runs_really_happened<T: Ordered + Copy>(
-  history: [Arrival<T>],
-  gaps: Gaps,
-  threshold: T,
-  length: Int,
-) {
-  claim if last_ended(history, gaps, threshold, length) is some(run) {
-    run.level >= threshold and happened(run, history, gaps)
-  }
-
-  if not history.is_empty() {
-    runs_really_happened(history[..history.size - 1], gaps, threshold)
-    ended_runs_really_happened(history[..history.size - 1], gaps, threshold, length)
-  }
-}
+// ---- The run that's going ----
 
 // A reading is in the run that's going just when nothing from there on would end a run.
 proof fn the_going_run_is_whole<T: Ordered + Copy>(
@@ -174,6 +126,40 @@ proof fn the_going_run_is_whole<T: Ordered + Copy>(
 
   if position < history.size - 1 {
     the_going_run_is_whole(history[..history.size - 1], gaps, threshold, position)
+  }
+}
+
+// With :break_runs, the run that's going is all the readings since the last that was low or
+// missing.
+proof fn a_gap_breaks_the_run<T: Ordered + Copy>(history: [Arrival<T>], threshold: T) {
+  claim match scan(history, :break_runs, threshold).going {
+    some(run) => 0 <= run.first <= run.last
+      and run.last == history.size - 1
+      and run.length == history.size - run.first
+      and (run.first == 0 or not is_hit(history[run.first - 1], threshold))
+      and every at in run.first..history.size { is_hit(history[at], threshold) }
+    none => history.is_empty() or not is_hit(history[history.size - 1], threshold)
+  }
+
+  if not history.is_empty() { a_gap_breaks_the_run(history[..history.size - 1], threshold) }
+}
+
+// ---- The most recent run that has ended ----
+
+// A run that has ended isn't made up either.
+proof fn ended_runs_really_happened<T: Ordered + Copy>(
+  history: [Arrival<T>],
+  gaps: Gaps,
+  threshold: T,
+  length: Int,
+) {
+  claim if last_ended(history, gaps, threshold, length) is some(run) {
+    run.level >= threshold and happened(run, history, gaps)
+  }
+
+  if not history.is_empty() {
+    runs_really_happened(history[..history.size - 1], gaps, threshold)
+    ended_runs_really_happened(history[..history.size - 1], gaps, threshold, length)
   }
 }
 
@@ -234,12 +220,9 @@ pub proof fn use_every_lemma<T: Ordered + Copy>(history: [Arrival<T>], gaps: Gap
   nothing_is_longer(history, gaps, threshold, 0, 0)
   the_earliest_holds_the_record(history, gaps, threshold, 0, 0)
   a_gap_breaks_the_run(history, threshold)
-  if history.first() is some(first) and not is_missing(first) {
-    a_gap_pauses_the_run(history, threshold, 0)
-  }
-
   ended_runs_really_happened(history, gaps, threshold, 0)
   if is_a_spell(history, gaps, threshold, 0, 0) {
+    the_going_run_is_whole(history, gaps, threshold, 0)
     ended_runs_are_whole(history, gaps, threshold, 0, 0, 0)
     nothing_is_more_recent(history, gaps, threshold, 0, 0, 0)
   }
