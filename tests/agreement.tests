@@ -1,6 +1,6 @@
 // Compares the package with the model, after every reading of a series.
 import random
-import streaks { Gaps, Since, Streaks }
+import streaks { Gaps, News, Since, Streaks }
 
 import ./model
 
@@ -19,59 +19,110 @@ fn expect_treated_as<T: Ordered + Copy + Owned>(
   gaps: Gaps,
   thresholds: [T],
 ) {
-  var tracker = Streaks<T>.new(gaps), quiet = Streaks<T>.new(gaps)
-  var terse = Streaks<T>.new(gaps)
+  var tracker = Streaks<T>.new(gaps), quiet = Streaks<T>.new(gaps), terse = Streaks<T>.new(gaps)
   terse.set_repeats(false)
   for position, reading in given {
-    news = tracker.add(reading)
-    quiet.add_quietly(reading)
     so_far = readings[..position + 1]
-    expect tracker.arrivals == so_far.size
-
-    // This compares the ends of each band, so it doesn't rely on `covers` as the loop below does.
-    expect news == model.news(so_far, gaps)
+    expect_news(tracker.add(reading), so_far, gaps, thresholds)
     expect terse.add(reading) == model.news_without_repeats(so_far, gaps)
+    quiet.add_quietly(reading)
+
+    expect tracker.arrivals == so_far.size
+    expect_records(tracker, quiet, so_far, gaps, thresholds)
+    expect_since(tracker, quiet, so_far, gaps, thresholds)
     expect tracker.rarities(0) == model.rarities(so_far, gaps, 0)
-    least_wait = 1 + position % 3
-    rare = quiet.rarities(least_wait)
-    expect rare == model.rarities(so_far, gaps, least_wait)
-
-    for threshold in thresholds {
-      expect tracker.longest_at(threshold) == model.longest_at(so_far, gaps, threshold)
-      expect tracker.current_at(threshold) == model.current_at(so_far, gaps, threshold)
-
-      since = tracker.since_at(threshold)
-      expect since == model.since_at(so_far, gaps, threshold) and since == quiet.since_at(threshold)
-      if since is some(Since { run, precedent, .. }) {
-        expect (precedent is none) == (tracker.longest_at(threshold) == run)
-        if precedent is some(earlier) { expect earlier.last < run.first }
-      }
-
-      answers = rare.filter(band => band.covers(threshold)).map(band => band.since)
-      if since is some(answer) and answer.wait >= least_wait {
-        expect answers == [answer]
-      } else {
-        expect answers.is_empty()
-      }
-
-      about = news.filter(item => item.covers(threshold))
-      expect about.size <= 1
-      expect about.first()?.outcome == model.outcome_at(so_far, gaps, threshold)
-      expect about.all(item => item.run == model.current_at(so_far, gaps, threshold))
-    }
-
-    // No band is empty, they come from the top down, and none is cut in two for no reason.
-    expect news.all(item => item.covers(item.up_to))
-    for at in 1..news.size {
-      expect news[at - 1].above is some(floor) and floor >= news[at].up_to
-      expect news[at - 1].run != news[at].run or news[at - 1].outcome != news[at].outcome
-    }
-
-    records = tracker.records()
-    expect records == model.records(so_far, gaps) and records == quiet.records()
-    expect records.all(a => records.all(b => not (b.length > a.length and b.level > a.level)))
+    expect_rarities(quiet, 1 + position % 3, so_far, gaps, thresholds)
   }
 
+  expect_every_length(tracker, quiet, readings, gaps, thresholds)
+}
+
+fn expect_news<T: Ordered + Copy + Owned>(
+  news: [News<T>],
+  readings: [T?],
+  gaps: Gaps,
+  thresholds: [T],
+) {
+  // This compares the ends of each band, so it doesn't rely on `covers` as the loop below does.
+  expect news == model.news(readings, gaps)
+  for threshold in thresholds {
+    about = news.filter(item => item.covers(threshold))
+    expect about.size <= 1
+    expect about.first()?.outcome == model.outcome_at(readings, gaps, threshold)
+    expect about.all(item => item.run == model.current_at(readings, gaps, threshold))
+  }
+
+  // No band is empty, they come from the top down, and none is cut in two for no reason.
+  expect news.all(item => item.covers(item.up_to))
+  for at in 1..news.size {
+    expect news[at - 1].above is some(floor) and floor >= news[at].up_to
+    expect news[at - 1].run != news[at].run or news[at - 1].outcome != news[at].outcome
+  }
+}
+
+// Here and below, `quiet` has been given the same readings as `tracker`, but by `add_quietly`.
+fn expect_records<T: Ordered + Copy + Owned>(
+  tracker: Streaks<T>,
+  quiet: Streaks<T>,
+  readings: [T?],
+  gaps: Gaps,
+  thresholds: [T],
+) {
+  for threshold in thresholds {
+    expect tracker.longest_at(threshold) == model.longest_at(readings, gaps, threshold)
+    expect tracker.current_at(threshold) == model.current_at(readings, gaps, threshold)
+  }
+
+  records = tracker.records()
+  expect records == model.records(readings, gaps) and records == quiet.records()
+  expect records.all(a => records.all(b => not (b.length > a.length and b.level > a.level)))
+}
+
+fn expect_since<T: Ordered + Copy + Owned>(
+  tracker: Streaks<T>,
+  quiet: Streaks<T>,
+  readings: [T?],
+  gaps: Gaps,
+  thresholds: [T],
+) {
+  for threshold in thresholds {
+    since = tracker.since_at(threshold)
+    expect since == model.since_at(readings, gaps, threshold) and since == quiet.since_at(threshold)
+    if since is some(Since { run, precedent, .. }) {
+      expect (precedent is none) == (tracker.longest_at(threshold) == run)
+      if precedent is some(earlier) { expect earlier.last < run.first }
+    }
+  }
+}
+
+// The bands are the model's, and say just what `since_at` does where the wait is long enough.
+fn expect_rarities<T: Ordered + Copy + Owned>(
+  tracker: Streaks<T>,
+  least_wait: Int,
+  readings: [T?],
+  gaps: Gaps,
+  thresholds: [T],
+) {
+  rare = tracker.rarities(least_wait)
+  expect rare == model.rarities(readings, gaps, least_wait)
+  for threshold in thresholds {
+    answers = rare.filter(band => band.covers(threshold)).map(band => band.since)
+    if tracker.since_at(threshold) is some(answer) and answer.wait >= least_wait {
+      expect answers == [answer]
+    } else {
+      expect answers.is_empty()
+    }
+  }
+}
+
+// The two calls that take a length. Trying each is slow, so it's only done after the last reading.
+fn expect_every_length<T: Ordered + Copy + Owned>(
+  tracker: Streaks<T>,
+  quiet: Streaks<T>,
+  readings: [T?],
+  gaps: Gaps,
+  thresholds: [T],
+) {
   for length in 0..=readings.size + 1 {
     expect tracker.highest_for(length) == model.highest_for(readings, gaps, length)
     for threshold in thresholds {
