@@ -3,62 +3,59 @@ import math { tau }
 import random
 import streaks { Streaks }
 
-type Shape =
-  | noise
-  | walk
-  | constant
-  | falling
-  | rising
-  | spikes
-  | widening
-  | two_climbs
-  | echo
-  | spikes_then_climb
+import ./series { Shape }
+import ./timing { time, time_alerts }
 
-fn series(shape: Shape, size: Size) -> List<Int> {
-  var rng = random.new(1), height = 0
-  half = size / 2
-  List.filled_by(size, at => match shape {
-    :noise => rng.below(1_000_000)
-    :walk => {
-      height += rng.below(2001) - 1000
-      height
-    }
-    :constant => 7
-    :falling => -at
-    :rising => at
-    :spikes => if at % 2 == 0 { at } else { 0 }
-    :widening => if at % 2 == 0 { at } else { -at }
-    // The second climb starts low, and then replaces the first one's records two at a time.
-    :two_climbs => if at < half {
-      at
-    } else if at == half or at == size - 1 {
-      -1
-    } else {
-      at / 2 * 2
-    }
-    // Every run of the second climb has its own precedent in the first, which was a little higher.
-    :echo => if at < half { 2 * at + 1 } else { 2 * (at - half) }
-    // Every spike could still be an answer, and is high enough for each run of the climb.
-    :spikes_then_climb => if at >= half { at } else if at % 2 == 0 { 2 * size - at } else { -at }
+// The others are for `slow` in trends.stet.
+const shapes: List<Shape> = [
+  :noise,
+  :walk,
+  :constant,
+  :falling,
+  :rising,
+  :spikes,
+  :widening,
+  :two_climbs,
+  :echo,
+  :spikes_then_climb,
+]
+
+fn time_loading(readings: [Int?]) -> Text {
+  var tracker = Streaks<Int>.new(:break_runs), records = 0
+  taken = time(() => {
+    for reading in readings { tracker.add_quietly(reading) }
+    records = tracker.records().size
   })
-}
 
-fn time_loading(readings: [Int]) -> Text {
-  var tracker = Streaks<Int>.new(:break_runs)
-  start = Clock.monotonic()
-  for reading in readings { tracker.add_quietly(reading) }
-  records = tracker.records().size
-  "{records} records in {(Clock.monotonic() - start).ms()} ms; {time_asking(tracker)}"
+  "{records} records in {taken.ms()} ms; {time_asking(tracker)}"
 }
 
 // No run is as high as the first question asks, so that one looks through all the past.
 fn time_asking(tracker: Streaks<Int>) -> Text {
-  start = Clock.monotonic()
-  latest = tracker.latest_at(Int.max_value(), 1)?.length else 0
-  wait = tracker.since_at(Int.min_value())?.wait else 0
-  bands = tracker.rarities(0).size
-  "length {latest}, wait {wait} and {bands} bands in {(Clock.monotonic() - start).ms()} ms"
+  var latest = 0, wait = 0, bands = 0
+  taken = time(() => {
+    latest = tracker.latest_at(Int.max_value(), 1)?.length else 0
+    wait = tracker.since_at(Int.min_value())?.wait else 0
+    bands = tracker.rarities(0).size
+  })
+
+  "length {latest}, wait {wait} and {bands} bands in {taken.ms()} ms"
+}
+
+// While a series climbs, one reading can extend or tie every record, and the news is quadratic. So
+// this stops early once there are five items for each reading in the series.
+fn time_reporting(readings: [Int?]) -> Text {
+  var tracker = Streaks<Int>.new(:break_runs), news = 0
+  taken = time(() => {
+    for reading in readings {
+      news += tracker.add(reading).size
+      if news >= 5 * readings.size { break }
+    }
+  })
+
+  with_repeats = "{news} news from {tracker.arrivals} readings in {taken.ms()} ms"
+  (alerts, alerts_taken) = time_alerts(readings[..tracker.arrivals], :break_runs, none)
+  "{with_repeats}; {alerts} without repeats in {alerts_taken.ms()} ms"
 }
 
 // Asks what's rare after each day of a century. The highs follow the seasons, with weather that
@@ -66,45 +63,23 @@ fn time_asking(tracker: Streaks<Int>) -> Text {
 fn time_century(degrees_warmer: F64) -> Text {
   days = 36_525
   var highs = Streaks<F64>.new(:pause_runs), rng = random.new(1), weather = 0.0, bands = 0
-  start = Clock.monotonic()
-  for day in 0..days {
-    weather = 0.7 * weather + 10.0 * (rng.float() - 0.5)
-    climate = 15.0 + degrees_warmer * F64(day) / F64(days)
-    highs.add_quietly(climate + 10.0 * (tau * F64(day) / 365.25).sin() + weather)
-    bands += highs.rarities(0).size
-  }
+  taken = time(() => {
+    for day in 0..days {
+      weather = 0.7 * weather + 10.0 * (rng.float() - 0.5)
+      climate = 15.0 + degrees_warmer * F64(day) / F64(days)
+      highs.add_quietly(climate + 10.0 * (tau * F64(day) / 365.25).sin() + weather)
+      bands += highs.rarities(0).size
+    }
+  })
 
-  "{bands} bands in {(Clock.monotonic() - start).ms()} ms"
-}
-
-// While a series climbs, one reading can extend or tie every record, and the news is quadratic. So
-// this stops early once there are five items for each reading in the series.
-fn time_reporting(readings: [Int]) -> Text {
-  var tracker = Streaks<Int>.new(:break_runs), news = 0
-  start = Clock.monotonic()
-  for reading in readings {
-    news += tracker.add(reading).size
-    if news >= 5 * readings.size { break }
-  }
-
-  with_repeats =
-    "{news} news from {tracker.arrivals} readings in {(Clock.monotonic() - start).ms()} ms"
-  "{with_repeats}; {time_without_repeats(readings[..tracker.arrivals])}"
-}
-
-fn time_without_repeats(readings: [Int]) -> Text {
-  var tracker = Streaks<Int>.new(:break_runs), news = 0
-  tracker.set_repeats(false)
-  start = Clock.monotonic()
-  for reading in readings { news += tracker.add(reading).size }
-  "{news} without repeats in {(Clock.monotonic() - start).ms()} ms"
+  "{bands} bands in {taken.ms()} ms"
 }
 
 fn main() -> u8 {
   [argument] = Env.args() else return usage()
   size = Size.of(argument.to_int() else return usage()) else return usage()
-  for shape in Shape.all {
-    readings = series(shape, size)
+  for shape in shapes {
+    readings = shape.readings(size)
     Console.print("{shape.name}: {time_loading(readings)}; {time_reporting(readings)}")
   }
 
