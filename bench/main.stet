@@ -1,7 +1,7 @@
 // Times the package on long series of several shapes. Its argument is the number of readings.
 import math { tau }
 import random
-import streaks { Streaks }
+import streaks { Run, Streaks }
 
 import ./series { Shape }
 import ./timing { time, time_alerts }
@@ -27,19 +27,28 @@ fn time_loading(readings: [Int?]) -> Text {
     records = tracker.records().size
   })
 
-  "{records} records in {taken.ms()} ms; {time_asking(tracker)}"
+  "{records} records in {taken.ms()} ms; {time_looking_back(tracker)}; {time_asking(tracker)}"
 }
 
-// No run is as high as the first question asks, so that one looks through all the past.
+// `latest_at` searches from the newest run back, so it's slowest when its answer is the oldest. So
+// this asks for a run like the record that ended first. In a fall, that's behind all the others.
+fn time_looking_back(tracker: Streaks<Int>) -> Text {
+  records = tracker.records()
+  oldest = records.min_by(run => run.last) else return "nothing to look back at"
+  var latest: Run<Int>? = none
+  taken = time(() => { latest = tracker.latest_at(oldest.level, oldest.length) })
+  found = latest else panic("the record itself is high and long enough")
+  "looked back to position {found.last} in {taken.ms()} ms"
+}
+
 fn time_asking(tracker: Streaks<Int>) -> Text {
-  var latest = 0, wait = 0, bands = 0
+  var wait = 0, bands = 0
   taken = time(() => {
-    latest = tracker.latest_at(Int.max_value(), 1)?.length else 0
     wait = tracker.since_at(Int.min_value())?.wait else 0
     bands = tracker.rarities(0).size
   })
 
-  "length {latest}, wait {wait} and {bands} bands in {taken.ms()} ms"
+  "wait {wait} and {bands} bands in {taken.ms()} ms"
 }
 
 // While a series climbs, one reading can extend or tie every record, and the news is quadratic. So

@@ -20,3 +20,6 @@ grep -q '^rising: .* and 1000000 bands' tmp/large.txt
 grep -q '^echo: .* and 999999 bands' tmp/large.txt
 grep -q '^spikes_then_climb: .* and 500001 bands' tmp/large.txt
 test "$(grep -c '^a century that warms by .* bands' tmp/large.txt)" = 3
+
+# The slowest `latest_at` goes back through a million runs to the first, in under a second.
+grep -Eq '^falling: .*; looked back to position 0 in [0-9]{1,3} ms' tmp/large.txt
