@@ -3,14 +3,7 @@
 # prove any claim that it depends on again for the user's type, and for a type that contains itself
 # the prover can't. So this fails if a change makes users with no claims depend on the package's.
 set -e
-package=$PWD
-project=$(mktemp -d)
-trap 'rm -rf "$project"' EXIT
-cd "$project"
-stet new . tool empty > /dev/null
-rm -f src/*.tests
-stet add "$package" sport/streaks > added 2>&1
-cat added
+. test/support/new_user.sh
 
 # The user is told of no call of `panic`, no loop that may not end, and no new guard.
 grep -q '^`sport/streaks` has 16 unproved guards that could panic\. ' added

@@ -2,13 +2,7 @@
 # Releases a user's program that has claims of its own. A claim on code that calls the package has
 # the package's claims proved again for the user's type of reading, whatever it's about.
 set -e
-package=$PWD
-project=$(mktemp -d)
-trap 'rm -rf "$project"' EXIT
-cd "$project"
-stet new . tool empty > /dev/null
-rm -f src/*.tests
-stet add "$package" sport/streaks
+. test/support/new_user.sh
 
 cat > src/main.stet <<'END'
 import sport/streaks { News, Rarity, Run, Since, Streaks }

@@ -1,13 +1,7 @@
 #!/bin/sh
 # Releases users' programs that rule out panics, in the ways that README.md gives.
 set -e
-package=$PWD
-project=$(mktemp -d)
-trap 'rm -rf "$project"' EXIT
-cd "$project"
-stet new . tool empty > /dev/null
-rm -f src/*.tests
-stet add "$package" sport/streaks
+. test/support/new_user.sh
 
 # Prints a function with the claim, given its type of reading and its calls.
 count=0
