@@ -7,7 +7,7 @@ import ./internal/band { descends }
 import ./internal/board { Board, first_at, is_staircase }
 import ./internal/current { Current, hides_within }
 import ./internal/news
-import ./internal/order { has_order, higher, in_operators }
+import ./internal/order { at_least, has_order, higher, in_operators }
 import ./internal/past { Past }
 import ./internal/rare
 import ./internal/run
@@ -206,6 +206,11 @@ pub fn Streaks.highest_for(self, length: Int) -> Run<T>? {
   // That's the highest threshold whose record is long enough. Saying so keeps the proof short.
   prove every threshold: T {
     reaches(level, threshold) == (length_of(@scan(threshold).record()) >= max(length, 1))
+  }
+
+  // So does saying that the record there is at least as high.
+  prove if level is some(top) {
+    @scan(top).record() is some(record) and record.length >= length and at_least(record.level, top)
   }
 
   @longest_at(try level)

@@ -160,8 +160,10 @@ pub fn Current.add(edit self, value: T, position: Int, edit board: Board<T>, edi
   while @starts.last() is some(top) and is_at_least(top.level, value) {
     spec all = old @starts
 
-    // Each run that ends has left the stack, so the board and the past always have room.
+    // Each run that ends has left the stack, so the board always has room.
     invariant @starts.size + board.size() <= all.size + (old board).size()
+
+    // And so does the past.
     invariant @starts.size + past.runs.size <= all.size + old past.runs.size
     invariant @starts.size <= all.size and identical(@starts, all[..@starts.size])
     invariant every i in @starts.size..all.size { at_least(all[i].level, value) }
