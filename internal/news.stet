@@ -130,6 +130,7 @@ pub fn report<T: Ordered + Copy + Owned>(
     )
 
     up_to = ceiling else break
+    proof a_step_tells_the_truth(up_to, value, position, current, board, repeats)
     proof a_step_falls(up_to, value, position, current, board, repeats)
     proof a_step_skips_only_repeats(up_to, value, position, current, board, repeats)
     (found, next) = step(up_to, value, position, current, board, repeats)

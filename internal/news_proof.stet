@@ -62,6 +62,33 @@ spec fn is_all_above<T: Ordered + Copy>(news: [News<T>], ceiling: T?) -> Bool {
   }
 }
 
+// A step passes the thresholds from its top down to where it lands. If it finds an item, those are
+// its band, and it's true of them all. If it doesn't, none of them should have one.
+proof fn a_step_tells_the_truth<T: Ordered + Copy + Owned>(
+  top: T,
+  value: T,
+  position: Int,
+  current: Current<T>,
+  board: Board<T>,
+  repeats: Bool,
+) {
+  require not is_nan(top), at_least(value, top)
+
+  spec taken = step(top, value, position, current, board, repeats)
+  claim if taken.1 is some(next) { is_below(next, top) }
+  claim if taken.0 is some(item) {
+    identical(item.up_to, top) and identical(item.above, taken.1)
+  }
+
+  claim every threshold: T {
+    before = as_scan(current, board, threshold)
+    if at_least(top, threshold) and not reaches(taken.1, threshold) {
+      is_told(before, value, threshold, repeats) == (taken.0 is not none)
+        and if taken.0 is some(item) { item.is_true_of(before, value, position) }
+    }
+  }
+}
+
 // ---- That the search ends ----
 
 // The ceiling in `report` only ever falls to a level that's kept, so it has this many steps left.
